@@ -1,0 +1,21 @@
+# Notes
+
+## Open questions about the spec
+- **What is imbalance when the ratio isn't even?** Each group's count is divided by its weight (in lowest terms), and the imbalance is the largest of these minus the smallest. For 1:1 that's the usual difference in head count.
+- **Do those who withdrew count toward it?** Yes. Their places aren't reopened, so no bound could hold otherwise. The balance of those who remain is reported beside it, with no bound.
+- **What does the watcher know?** The plan, and every earlier assignment with its category, but not the seed or where blocks end. The watcher makes the best guess that this allows.
+- **What if a subject is asked about again under another category?** The original assignment is returned, even if the new category is unknown or the subject has withdrawn. It names the original category, so a caller can notice.
+
+## Rules that must always hold
+1. Every finished block has the groups in exactly my ratio, and has one of the sizes that I allowed.
+2. No category is ever further out of balance than the bound that I was told.
+3. Asking about a subject again gives the original assignment, and uses up no place.
+4. A withdrawal changes nobody's group, now or later, and reopens no place.
+5. Every assignment is on record, and can be worked out again from the plan and the seed.
+6. Without the seed, nobody can guess the next group better than the watcher that I'm told about.
+
+## Other rules
+- A ratio is reduced to lowest terms, so 2:2 allows a block of 2.
+- A plan needs at least two groups, one block size and one category. A name or a size that's listed twice is refused, and so is a blank name.
+- Names and subjects are compared byte for byte, so "s1", "S1" and "S1 " are three subjects. A blank subject is refused.
+- Withdrawing twice is the same as withdrawing once. Withdrawing a subject who was never assigned is refused.
