@@ -1,0 +1,116 @@
+// What the experimenter declares, and the checks that it has to pass before anyone is assigned.
+
+// A group's weight is its part of the ratio, so 2:1 is a group of weight 2 and one of weight 1.
+pub data Group { name: Text, weight: Int = 1 }
+
+pub data Plan {
+  groups: List<Group>,
+  // Each new block takes one of these sizes, all equally likely.
+  block_sizes: List<Int>,
+  // Each category is dealt from blocks of its own.
+  categories: List<Text>,
+}
+
+pub type PlanError =
+  | too_few_groups
+  | no_block_sizes
+  | no_categories
+  | blank_name
+  | repeated_group(Text)
+  | repeated_category(Text)
+  | repeated_block_size(Int)
+  | weight_not_positive(Text)
+  | block_size_misfits_ratio(Int)
+
+PlanError is Shown {
+  fn text(self) -> Text {
+    match self {
+      :too_few_groups => "a plan needs at least two groups"
+      :no_block_sizes => "a plan needs at least one block size"
+      :no_categories => "a plan needs at least one category"
+      :blank_name => "a group or a category has a blank name"
+      :repeated_group(name) => "the group \"{name}\" is listed twice"
+      :repeated_category(name) => "the category \"{name}\" is listed twice"
+      :repeated_block_size(size) => "the block size {size} is listed twice"
+      :weight_not_positive(name) => "the group \"{name}\" needs a weight of at least 1"
+      :block_size_misfits_ratio(size) => "a block of {size} can't hold the exact ratio"
+    }
+  }
+}
+
+pub type Positive = Int where it >= 1
+
+// The numbers of a plan that has passed its checks. A round is the shortest run that holds the
+// exact ratio, such as three places for 2:1, and every block is a whole number of rounds.
+pub type Design {
+  // The ratio in lowest terms, which is each group's places in one round.
+  pub readonly weights: List<Positive>,
+  pub readonly round_size: Positive,
+  pub readonly block_sizes: List<Positive>,
+}
+  claim @weights.size >= 2 and @block_sizes.size >= 1
+  claim @round_size == @weights.sum()
+  claim every size in @block_sizes { size % @round_size == 0 }
+
+pub fn Design.new(plan: Plan) -> Design fails PlanError {
+  claim if succeeds { result.follows(plan) }
+
+  check_lists(plan)
+  weights = lowest_terms(plan.groups.map(group => group.weight))
+  round_size = weights.sum(weight => i128(weight))
+
+  var block_sizes = List<Positive>()
+  for at, size in plan.block_sizes {
+    invariant block_sizes == plan.block_sizes[..at]
+
+    if size < round_size or size % round_size != 0 { fail :block_size_misfits_ratio(size) }
+    block_sizes.push(size)
+  }
+
+  Design { weights, round_size: Int(round_size), block_sizes }
+}
+
+// Whether this design has the plan's block sizes and the plan's ratio.
+pub spec fn Design.follows(self, plan: Plan) -> Bool {
+  @block_sizes == plan.block_sizes
+    and @weights.size == plan.groups.size
+    and every at, group in plan.groups {
+      group.weight * @weights[0] == plan.groups[0].weight * @weights[at]
+    }
+}
+
+fn check_lists(plan: Plan) fails PlanError {
+  if plan.groups.size < 2 { fail :too_few_groups }
+  if plan.block_sizes.is_empty() { fail :no_block_sizes }
+  if plan.categories.is_empty() { fail :no_categories }
+
+  group_names = plan.groups.map(group => group.name)
+  if (group_names + plan.categories).any(name => name.is_blank()) { fail :blank_name }
+  if first_repeat(group_names) is some(name) { fail :repeated_group(name) }
+  if first_repeat(plan.categories) is some(name) { fail :repeated_category(name) }
+
+  // Listing a size twice might be a slip, or a wish to make it likelier, and we can't tell which.
+  if first_repeat(plan.block_sizes) is some(size) { fail :repeated_block_size(size) }
+  for group in plan.groups {
+    if group.weight < 1 { fail :weight_not_positive(group.name) }
+  }
+}
+
+fn first_repeat<T: Key + Copy + Owned>(items: [T]) -> T? {
+  var seen = Set<T>()
+  for item in items {
+    if not seen.add(item) { return item }
+  }
+
+  none
+}
+
+fn lowest_terms(weights: [Int]) -> List<Positive> {
+  require weights.size >= 1, every weight in weights { weight >= 1 }
+  claim result.size == weights.size
+  claim every at, weight in weights { weight * result[0] == weights[0] * result[at] }
+
+  var divisor = weights[0]
+  for weight in weights { divisor = divisor.gcd(weight) }
+  weights.map(weight => weight / divisor)
+}

@@ -1,0 +1,50 @@
+import ./helpers { plan_of }
+
+test "a ratio is reduced to lowest terms" {
+  design = Design(plan_of([6, 4, 2], [6, 12]))
+  expect design.weights == [3, 2, 1] and design.round_size == 6
+  expect Design(plan_of([2, 2], [2])).weights == [1, 1]
+}
+
+test "a block size has to hold the exact ratio" {
+  size = each(-3, 0, 1, 2, 4, 7, Int.min_value(), Int.max_value())
+  expect Design(plan_of([2, 1], [3, size])) fails :block_size_misfits_ratio(size)
+}
+
+test "a ratio too large for any block is refused, and doesn't overflow" {
+  most = Int.max_value()
+  expect Design(plan_of([most, most - 1], [most])) fails :block_size_misfits_ratio(most)
+  expect Design(plan_of([most - 1, 1], [most])).round_size == most
+}
+
+test "a plan with something missing is refused" {
+  expect Design(plan_of([1], [2])) fails :too_few_groups
+  expect Design(plan_of([1, 1], [])) fails :no_block_sizes
+  expect Design(plan_of([1, 1], [2], [])) fails :no_categories
+  expect Design(plan_of([1, 1], [2], ["north", " "])) fails :blank_name
+  expect Design(plan_of([1, each(0, -1)], [2])) fails :weight_not_positive("B")
+}
+
+test "a plan with something listed twice is refused" {
+  expect Design(plan_of([1, 1], [2, 4, 2])) fails :repeated_block_size(2)
+  expect Design(plan_of([1, 1], [2], ["x", "y", "x"])) fails :repeated_category("x")
+}
+
+test "each group needs a name of its own" {
+  var plan = plan_of([1, 1], [2])
+  plan.groups[1].name = "A"
+  expect Design(plan) fails :repeated_group("A")
+  plan.groups[1].name = ""
+  expect Design(plan) fails :blank_name
+}
+
+test "a block size is accepted exactly when every group's share of it is whole" {
+  weights = [each(1..=6), each(1..=4), each(1, 2, 6)]
+  for size in 1..=32 {
+    if weights.all(weight => size * weight % weights.sum() == 0) {
+      expect Design(plan_of(weights, [size])).block_sizes == [size]
+    } else {
+      expect Design(plan_of(weights, [size])) fails :block_size_misfits_ratio(size)
+    }
+  }
+}
