@@ -1,0 +1,42 @@
+// The source of every random choice. A choice depends only on the secret and on what it's for, so
+// an auditor can repeat it, and one category's arrivals can't affect another's groups.
+//
+// Saved trials depend on every byte of the messages that are hashed here.
+
+import sha256
+
+// A shorter secret could be found by trying each one against the assignments so far.
+pub const min_seed_size = 16
+
+pub data ShortSeed {}
+
+ShortSeed is Shown {
+  fn text(self) -> Text { "a seed needs at least {min_seed_size} bytes" }
+}
+
+// A block's size, or the group that gets a place.
+pub type Choice = size | place
+
+pub type Seed { secret: List<u8> } where secret.size >= min_seed_size
+
+pub fn Seed.new(secret: [u8]) -> Seed fails ShortSeed {
+  if secret.size < min_seed_size { fail ShortSeed {} }
+  Seed { secret }
+}
+
+// Draws a number below limit, for the category's block or place that has this number.
+//
+// This uses HMAC because an ordinary generator's next output can be worked out from its earlier
+// ones. All 256 bits go into the remainder, so its bias is under one part in 2^192.
+pub fn Seed.draw(self, choice: Choice, number: Int, category: Str, limit: Int) -> Int {
+  require limit >= 1
+  claim 0 <= result < limit
+
+  digest = sha256.hmac_bytes(@secret, "{choice.name}:{number}:{category}")
+  var remainder = 0
+  for at in 0..32 by 4 {
+    remainder = Int(((i128(remainder) << 32) + digest.load_be32(at)) % limit)
+  }
+
+  remainder
+}
