@@ -11,3 +11,6 @@ pub fn plan_of(weights: [Int], block_sizes: [Int], categories: [Str] = ["all"]) 
     categories: categories.map(name => "{name}"),
   }
 }
+
+// A different seed for each number.
+pub fn secret(number: Int = 0) -> List<u8> { concat(["a seed for tests, number {number}"]) }

@@ -1,0 +1,169 @@
+// Deals one category's places from shuffled blocks.
+//
+// A block is shuffled as it's dealt: each place is drawn from those that are left, like a ball from
+// an urn. That makes every order equally likely, and no future assignment is ever stored.
+
+import ./design { Design }
+import ./seed { Seed }
+
+// A place that has been dealt. The group is an index into the plan's groups, while blocks and the
+// positions in them are numbered from 1.
+pub data Place { group: Int, block: Int, block_size: Int, position: Int }
+
+// The latest block. It has `left[group]` places still to deal for each group.
+type Block { number: Int, size: Int, dealt: Int, left: List<Int> }
+
+pub type Dealer {
+  pub readonly design: Design,
+  pub readonly category: Text,
+  pub readonly places: List<Place>,
+  // How many places each group has been dealt.
+  pub readonly counts: List<Int>,
+  // The rounds in all the blocks so far, including the latest.
+  rounds: Int,
+  block: Block,
+}
+  // Every finished block has the exact ratio.
+  claim every last in @places {
+    if last.position == last.block_size {
+      every group, weight in @design.weights {
+        in_block(@places, last.block, group) * @design.round_size == last.block_size * weight
+      }
+    }
+  }
+
+  // A block has an allowed size, and is finished before the next one starts.
+  claim every place in @places {
+    any size in @design.block_sizes { size == place.block_size }
+  }
+  claim if @places.size > 0 { @places[0].block == 1 and @places[0].position == 1 }
+  claim every at in 1..@places.size { comes_next(@places[at - 1], @places[at]) }
+
+  // The counts are those of the places.
+  claim @counts.size == @design.weights.size
+  claim every place in @places { 0 <= place.group < @counts.size }
+  claim every group, count in @counts { count == @places.count(place => place.group == group) }
+
+  // What's left of the latest block is just what would bring each group to its share.
+  claim @block.left.size == @counts.size and every left in @block.left { left >= 0 }
+  claim @block.left.sum() == @block.size - @block.dealt
+  claim every group, weight in @design.weights {
+    @counts[group] + @block.left[group] == @rounds * weight
+  }
+
+  claim every group, weight in @design.weights {
+    (in_block(@places, @block.number, group) + @block.left[group]) * @design.round_size
+      == @block.size * weight
+  }
+
+  // The latest block is the one that the last place came from.
+  claim every place in @places {
+    place.block < @block.number
+      or (place.block == @block.number
+        and place.block_size == @block.size
+        and place.position <= @block.dealt)
+  }
+
+  claim if @places.last() is some(last) {
+    last.block == @block.number and last.position == @block.dealt
+  } else {
+    @block.number == 0 and @block.size == 0 and @block.dealt == 0
+  }
+
+pub spec fn in_block(places: [Place], block: Int, group: Int) -> Int {
+  places.count(place => place.block == block and place.group == group)
+}
+
+pub spec fn comes_next(before: Place, after: Place) -> Bool {
+  if before.position == before.block_size {
+    after.block == before.block + 1 and after.position == 1
+  } else {
+    after.block == before.block
+      and after.block_size == before.block_size
+      and after.position == before.position + 1
+      and after.position <= after.block_size
+  }
+}
+
+pub fn Dealer.new(take design: Design, take category: Text) -> Dealer {
+  claim result.design == old design and result.category == old category and result.places.size == 0
+
+  zeros = List.filled(design.weights.size, 0)
+  block = Block { number: 0, size: 0, dealt: 0, left: zeros }
+  Dealer { design, category, places: [], counts: zeros, rounds: 0, block }
+}
+
+// Deals the next place, from a new block if the latest one is finished.
+pub fn Dealer.deal(edit self, seed: Seed) -> Place {
+  claim @places == old @places + [result]
+  claim @design == old @design and @category == old @category
+
+  if @block.dealt == @block.size {
+    number = @block.number + 1
+    size = @design.block_sizes[seed.draw(:size, number, @category, @design.block_sizes.size)]
+    @block = new_block(@design, number, size)
+    @rounds += size / @design.round_size
+  }
+
+  ticket = seed.draw(:place, @places.size + 1, @category, @block.size - @block.dealt)
+  group = holder_of(ticket, @block.left)
+  @block.left[group] -= 1
+  @block.dealt += 1
+  @counts[group] += 1
+  place = Place { group, block: @block.number, block_size: @block.size, position: @block.dealt }
+  @places.push(place)
+
+  // Earlier blocks are untouched, and if this one is finished then no group has a place left in it.
+  prove every last in old @places {
+    if last.position == last.block_size { last.block < place.block }
+  }
+
+  prove every block: Int, other: Int {
+    if block < place.block {
+      in_block(@places, block, other) == in_block(old @places, block, other)
+    }
+  }
+
+  prove if @block.dealt == @block.size {
+    every left in @block.left { left == 0 }
+  }
+
+  prove if @block.dealt == @block.size {
+    every other, weight in @design.weights {
+      in_block(@places, place.block, other) * @design.round_size == place.block_size * weight
+    }
+  }
+
+  place
+}
+
+fn new_block(design: Design, number: Int, size: Int) -> Block {
+  require size >= 1 and size % design.round_size == 0
+  claim result.number == number and result.size == size and result.dealt == 0
+  claim result.left.size == design.weights.size and result.left.sum() == size
+  claim every group, weight in design.weights {
+    result.left[group] == size / design.round_size * weight
+      and result.left[group] * design.round_size == size * weight
+  }
+
+  rounds = size / design.round_size
+  Block { number, size, dealt: 0, left: design.weights.map(weight => rounds * weight) }
+}
+
+// Lines up the places that are left, group by group, and returns the group of the one at `ticket`.
+// So each group holds as many tickets as it has places.
+fn holder_of(ticket: Int, left: [Int]) -> Int {
+  proved require 0 <= ticket < left.sum()
+  claim 0 <= result < left.size and left[result] > 0
+  claim left[..result].sum() <= ticket < left[..result].sum() + left[result]
+
+  var passed = 0
+  for group, places in left {
+    invariant passed == left[..group].sum() and passed <= ticket
+
+    passed += places
+    if ticket < passed { return group }
+  }
+
+  panic("a ticket is below the number of places left")
+}

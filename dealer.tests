@@ -1,0 +1,47 @@
+import ./helpers { plan_of, secret }
+
+fn deal_many(weights: [Int], sizes: [Int], count: Int, seed_number: Int = 0) -> List<Place> {
+  seed = Seed(secret(seed_number))
+  var dealer = Dealer(Design(plan_of(weights, sizes)), "all")
+  for _ in 0..count { _ = dealer.deal(seed) }
+  dealer.places
+}
+
+test "every finished block of a 3:2:1 plan has that ratio" (seed_number: Int) {
+  places = deal_many([3, 2, 1], [6, 12, 18], 60, seed_number)
+  var start = 0
+  while start < places.size and start + places[start].block_size <= places.size {
+    size = places[start].block_size
+    counts = [0, 1, 2].map(group => places[start..start + size].count(each => each.group == group))
+    expect counts == [size / 2, size / 3, size / 6]
+    start += size
+  }
+
+  expect start > 60 - 18
+}
+
+// Each count is expected to be 500, with a standard deviation of about 20.
+test "every order of a block is about equally likely" {
+  var orders = Map<List<Int>, Int>()
+  for block in deal_many([1, 1], [4], 12_000).chunks(4) {
+    orders.increment(block.map(place => place.group))
+  }
+
+  expect orders.size == 6 and orders.all((_, count) => 420 <= count <= 580)
+}
+
+test "every block size is about equally likely" {
+  var sizes = Map<Int, Int>()
+  for place in deal_many([1, 1], [2, 4, 6], 6000) {
+    if place.position == 1 { sizes.increment(place.block_size) }
+  }
+
+  expect sizes.size == 3 and sizes.all((_, count) => 420 <= count <= 580)
+}
+
+test "the largest block costs no more than a small one" {
+  most = Int.max_value()
+  places = deal_many([1, 1], [2, most - 1], 20, each(0..8))
+  expect places[19].block_size == most - 1
+  expect deal_many([most - 1, 1], [most], 3).map(place => place.group) == [0, 0, 0]
+}
