@@ -1,0 +1,65 @@
+import ./helpers { plan_of, secret }
+
+fn two_sites(seed_number: Int = 0) -> Trial {
+  Trial(plan_of([2, 1], [3, 6], ["north", "south"]), secret(seed_number))
+}
+
+// Assigns subjects named for their category, and returns their groups, as in "ABA".
+fn Trial.enroll(edit self, category: Str, numbers: Int, from: Int = 0) -> Text {
+  var groups = ""
+  for number in from..from + numbers { groups.add(@assign("{category} {number}", category).group) }
+  groups
+}
+
+// These were worked out by a separate program in Python. If they change, saved trials break.
+test "a seed always gives the same groups" {
+  var trial = two_sites()
+  expect trial.enroll("north", 30) == "BAABAABBAAAAABAABAABBAAAAABAAB"
+  expect trial.enroll("south", 30) == "AABAAAABBAAABBAAABBAAABAAABBAA"
+}
+
+test "another seed gives other groups" {
+  var first = two_sites(1), second = two_sites(2)
+  expect first.enroll("north", 30) != second.enroll("north", 30)
+}
+
+test "a category's groups don't depend on who arrives in another" (seed_number: Int) {
+  var quiet = two_sites(seed_number), busy = two_sites(seed_number)
+  for number in 0..12 {
+    _ = busy.enroll("south", 2, from: 2 * number)
+    expect busy.enroll("north", 1, from: number) == quiet.enroll("north", 1, from: number)
+  }
+}
+
+test "asking again gives the original assignment, and uses no place" {
+  var trial = two_sites(), asked_once = two_sites()
+  original = trial.assign("ann", "north")
+  expect trial.assign("ann", each("north", "south", "nowhere")) == original
+  expect trial.find("ann") == original and trial.assignments() == [original]
+
+  _ = asked_once.assign("ann", "north")
+  expect trial.enroll("north", 20) == asked_once.enroll("north", 20)
+  expect trial.enroll("south", 20) == asked_once.enroll("south", 20)
+}
+
+test "assignments are listed in order of arrival" {
+  var trial = two_sites()
+  for (subject, category) in [("zoe", "south"), ("Zoe", "north"), ("al", "south")] {
+    _ = trial.assign(subject, category)
+  }
+
+  expect trial.assignments().map(each => "{each.number} {each.subject} {each.category}")
+    == ["1 zoe south", "2 Zoe north", "3 al south"]
+}
+
+test "a refused arrival leaves no trace" {
+  var trial = two_sites()
+  expect trial.assign(each("", " "), "north") fails :blank_subject
+  expect trial.assign("ann", "North") fails :unknown_category("North")
+  expect trial.find("ann") is none and trial.assignments().is_empty()
+}
+
+test "a trial needs a sound plan and a long enough seed" {
+  expect Trial(plan_of([2, 1], [4]), secret()) fails PlanError.block_size_misfits_ratio(4)
+  expect Trial(plan_of([2, 1], [3]), "1234") fails ShortSeed {}
+}
