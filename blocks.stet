@@ -16,13 +16,14 @@ pub type ShortSeed = seed.ShortSeed
 // block ends would give its last places away. The number counts the trial's arrivals from 1.
 pub data Assignment { number: Int, subject: Text, category: Text, group: Text }
 
-pub type Refusal = blank_subject | unknown_category(Text)
+pub type Refusal = blank_subject | unknown_category(Text) | unknown_subject(Text)
 
 Refusal is Shown {
   fn text(self) -> Text {
     match self {
       :blank_subject => "a subject can't be blank"
       :unknown_category(name) => "the plan has no category \"{name}\""
+      :unknown_subject(subject) => "the subject \"{subject}\" has no assignment"
     }
   }
 }
@@ -37,7 +38,10 @@ pub type Trial {
   dealers: Map<Text, Dealer>,
   // By subject, in order of arrival.
   entries: Map<Text, Entry>,
+  // In order of withdrawal. Dealing never looks at this.
+  withdrawn: Set<Text>,
 }
+  claim every subject in @withdrawn { @entries.has(subject) }
   claim @design.follows(@plan)
   claim every category: Text { @dealers.has(category) == @plan.categories.has(category) }
   claim every category, dealer in @dealers {
@@ -80,7 +84,7 @@ pub fn Trial.new(take plan: Plan, secret: [u8]) -> Trial fails PlanError | Short
     dealers[category] = Dealer(design, category)
   }
 
-  Trial { plan, seed: Seed(secret), design, dealers, entries: Map() }
+  Trial { plan, seed: Seed(secret), design, dealers, entries: Map(), withdrawn: Set() }
 }
 
 // Returns the subject's assignment, or none if it has none yet.
@@ -103,7 +107,7 @@ pub fn Trial.assign(edit self, subject: Str, category: Str) -> Assignment fails 
 
   claim if succeeds { @find(subject) == result } else { identical(self, old self) }
   claim every other: Text { other == subject or @find(other) == (old self).find(other) }
-  claim @plan == old @plan
+  claim @plan == old @plan and identical(@withdrawn, old @withdrawn)
 
   if @find(subject) is some(original) { return original }
   if subject.is_blank() { fail :blank_subject }
@@ -122,4 +126,26 @@ pub fn Trial.assign(edit self, subject: Str, category: Str) -> Assignment fails 
   }
 
   assignment
+}
+
+// Records that a subject has left. It keeps its assignment, and its place stays used.
+pub fn Trial.withdraw(edit self, subject: Str) fails Refusal {
+  claim fails == ((old self).find(subject) is none)
+  claim if succeeds { @has_withdrawn(subject) } else { identical(self, old self) }
+  claim every other: Text {
+    other == subject or @has_withdrawn(other) == (old self).has_withdrawn(other)
+  }
+
+  claim @same_but_for_withdrawals(old self)
+
+  if not @entries.has(subject) { fail :unknown_subject(subject) }
+  @withdrawn.add(subject)
+}
+
+pub fn Trial.has_withdrawn(self, subject: Str) -> Bool { @withdrawn.has(subject) }
+
+pub spec fn Trial.same_but_for_withdrawals(self, other: Trial) -> Bool {
+  identical((@plan, @seed, @design), (other.plan, other.seed, other.design))
+    and identical(@dealers, other.dealers)
+    and identical(@entries, other.entries)
 }

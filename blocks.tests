@@ -63,3 +63,29 @@ test "a trial needs a sound plan and a long enough seed" {
   expect Trial(plan_of([2, 1], [4]), secret()) fails PlanError.block_size_misfits_ratio(4)
   expect Trial(plan_of([2, 1], [3]), "1234") fails ShortSeed {}
 }
+
+test "a withdrawal changes no group, now or later" (seed_number: Int, leaves: List<Bool>) {
+  var trial = two_sites(seed_number), nobody_left = two_sites(seed_number)
+  for number, does_leave in leaves {
+    expect trial.enroll("north", 1, from: number) == nobody_left.enroll("north", 1, from: number)
+    if does_leave { trial.withdraw("north {number}") }
+  }
+
+  expect trial.assignments() == nobody_left.assignments()
+  for number, did_leave in leaves { expect trial.has_withdrawn("north {number}") == did_leave }
+}
+
+test "a subject can't get a new draw by withdrawing and coming back" {
+  var trial = two_sites()
+  original = trial.assign("ann", "north")
+  for _ in 0..each(1, 2) { trial.withdraw("ann") }
+  expect trial.assign("ann", each("north", "south")) == original
+  expect trial.has_withdrawn("ann") and trial.assignments() == [original]
+}
+
+test "only an assigned subject can withdraw" {
+  var trial = two_sites()
+  expect trial.withdraw("ann") fails :unknown_subject("ann")
+  _ = trial.assign("ann", "north")
+  expect not trial.has_withdrawn("ann")
+}
