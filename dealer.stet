@@ -4,6 +4,7 @@
 // an urn. That makes every order equally likely, and no future assignment is ever stored.
 
 import ./design { Design }
+import ./imbalance { is_within, near_shares_are_within }
 import ./seed { Seed }
 
 // A place that has been dealt. The group is an index into the plan's groups, while blocks and the
@@ -39,8 +40,11 @@ pub type Dealer {
   claim if @places.size > 0 { @places[0].block == 1 and @places[0].position == 1 }
   claim every at in 1..@places.size { comes_next(@places[at - 1], @places[at]) }
 
-  // The counts are those of the places.
+  // No group is ever further ahead of another than the stated bound.
   claim @counts.size == @design.weights.size
+  claim is_within(@design.most_rounds(), @counts, @design.weights)
+
+  // The counts are those of the places.
   claim every place in @places { 0 <= place.group < @counts.size }
   claim every group, count in @counts { count == @places.count(place => place.group == group) }
 
@@ -54,6 +58,10 @@ pub type Dealer {
   claim every group, weight in @design.weights {
     (in_block(@places, @block.number, group) + @block.left[group]) * @design.round_size
       == @block.size * weight
+  }
+
+  claim every group, weight in @design.weights {
+    @block.left[group] <= @design.most_rounds() * weight
   }
 
   // The latest block is the one that the last place came from.
@@ -134,6 +142,7 @@ pub fn Dealer.deal(edit self, seed: Seed) -> Place {
     }
   }
 
+  proof near_shares_are_within(@design.most_rounds(), @rounds, @counts, @design.weights)
   place
 }
 

@@ -1,4 +1,6 @@
+import ./fraction { Fraction }
 import ./helpers { plan_of, secret }
+import ./imbalance { imbalance }
 
 fn deal_many(weights: [Int], sizes: [Int], count: Int, seed_number: Int = 0) -> List<Place> {
   seed = Seed(secret(seed_number))
@@ -44,4 +46,19 @@ test "the largest block costs no more than a small one" {
   places = deal_many([1, 1], [2, most - 1], 20, each(0..8))
   expect places[19].block_size == most - 1
   expect deal_many([most - 1, 1], [most], 3).map(place => place.group) == [0, 0, 0]
+}
+
+test "the stated bound is the worst imbalance that really occurs" {
+  (weights, sizes, bound) = each(([1, 1], [2, 6], 3), ([2, 1], [6, 3], 2), ([4, 6], [5, 10], 2))
+  seed = Seed(secret())
+  var dealer = Dealer(Design(plan_of(weights, sizes)), "all"), is_reached = false
+  expect dealer.design.most_rounds() == bound
+  for _ in 0..5000 {
+    _ = dealer.deal(seed)
+    now = imbalance(dealer.counts, dealer.design.weights)
+    expect now.is_at_most(bound)
+    if now == Fraction(bound, 1) { is_reached = true }
+  }
+
+  expect is_reached
 }

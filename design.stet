@@ -70,6 +70,15 @@ pub fn Design.new(plan: Plan) -> Design fails PlanError {
   Design { weights, round_size: Int(round_size), block_sizes }
 }
 
+// The rounds in the largest block. A group is furthest ahead when it gets all its places in such a
+// block before another gets any, so this is the worst imbalance that a category can have.
+pub fn Design.most_rounds(self) -> Int {
+  claim every size in @block_sizes { size / @round_size <= result }
+  claim any size in @block_sizes { size == result * @round_size }
+
+  (@block_sizes.max() else panic("a design has a block size")) / @round_size
+}
+
 // Whether this design has the plan's block sizes and the plan's ratio.
 pub spec fn Design.follows(self, plan: Plan) -> Bool {
   @block_sizes == plan.block_sizes

@@ -48,6 +48,13 @@ pub spec fn is_imbalance(value: Fraction, counts: [Int], weights: [Positive]) ->
     }
 }
 
+// No group is further ahead of another than the bound.
+pub spec fn is_within(bound: Int, counts: [Int], weights: [Positive]) -> Bool {
+  every a in 0..counts.size, b in 0..counts.size {
+    lead(counts, weights, a, b) <= bound * weights[a] * weights[b]
+  }
+}
+
 // counts[a] / weights[a] - counts[b] / weights[b], multiplied by both weights to keep it whole.
 pub spec fn lead(counts: [Int], weights: [Positive], a: Int, b: Int) -> Int {
   counts[a] * weights[b] - counts[b] * weights[a]

@@ -74,3 +74,21 @@ proof fn fractions_chain(a: Int, b: Int, c: Int, d: Int, e: Int, f: Int) {
   prove a * d * f <= c * b * f
   prove c * f * b <= e * d * b
 }
+
+// If every group has its share of some rounds, or is short by at most `bound` of them, then no two
+// groups are further apart than that.
+pub proof fn near_shares_are_within(bound: Int, rounds: Int, counts: [Int], weights: [Positive]) {
+  require counts.size == weights.size
+  require every group, weight in weights {
+    (rounds - bound) * weight <= counts[group] <= rounds * weight
+  }
+
+  claim is_within(bound, counts, weights)
+
+  prove every a in 0..counts.size, b in 0..counts.size {
+    lead(counts, weights, a, b) <= bound * weights[a] * weights[b]
+  } by {
+    prove counts[a] * weights[b] <= rounds * weights[a] * weights[b]
+    prove counts[b] * weights[a] >= (rounds - bound) * weights[b] * weights[a]
+  }
+}
