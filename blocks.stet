@@ -3,14 +3,20 @@
 
 pub module
 
+import ./balance
 import ./dealer { Dealer, Place }
 import ./design { Design }
+import ./fraction
+import ./imbalance { bounds_add, is_imbalance, is_within }
 import ./seed { Seed }
 
 pub type Plan = design.Plan
 pub type Group = design.Group
 pub type PlanError = design.PlanError
 pub type ShortSeed = seed.ShortSeed
+pub type Balance = balance.Balance
+pub type Tally = balance.Tally
+pub type Fraction = fraction.Fraction
 
 // What the people who enroll subjects may see. It says nothing of blocks, since knowing where a
 // block ends would give its last places away. The number counts the trial's arrivals from 1.
@@ -38,8 +44,9 @@ pub type Trial {
   dealers: Map<Text, Dealer>,
   // By subject, in order of arrival.
   entries: Map<Text, Entry>,
-  // In order of withdrawal. Dealing never looks at this.
+  // In order of withdrawal, and counted by category and group. Dealing never looks at these.
   withdrawn: Set<Text>,
+  withdrawn_counts: Map<(Text, Int), Int>,
 }
   claim every subject in @withdrawn { @entries.has(subject) }
   claim @design.follows(@plan)
@@ -84,7 +91,15 @@ pub fn Trial.new(take plan: Plan, secret: [u8]) -> Trial fails PlanError | Short
     dealers[category] = Dealer(design, category)
   }
 
-  Trial { plan, seed: Seed(secret), design, dealers, entries: Map(), withdrawn: Set() }
+  Trial {
+    plan,
+    seed: Seed(secret),
+    design,
+    dealers,
+    entries: Map(),
+    withdrawn: Set(),
+    withdrawn_counts: Map(),
+  }
 }
 
 // Returns the subject's assignment, or none if it has none yet.
@@ -138,8 +153,10 @@ pub fn Trial.withdraw(edit self, subject: Str) fails Refusal {
 
   claim @same_but_for_withdrawals(old self)
 
-  if not @entries.has(subject) { fail :unknown_subject(subject) }
-  @withdrawn.add(subject)
+  entry = @entries.get(subject) else fail :unknown_subject(subject)
+  if @withdrawn.add(subject) {
+    @withdrawn_counts.increment((entry.assignment.category, entry.place.group))
+  }
 }
 
 pub fn Trial.has_withdrawn(self, subject: Str) -> Bool { @withdrawn.has(subject) }
@@ -148,4 +165,57 @@ pub spec fn Trial.same_but_for_withdrawals(self, other: Trial) -> Bool {
   identical((@plan, @seed, @design), (other.plan, other.seed, other.design))
     and identical(@dealers, other.dealers)
     and identical(@entries, other.entries)
+}
+
+// Reports how far a category is from the exact ratio, and how far it could ever be.
+pub fn Trial.balance(self, category: Str) -> Balance fails Refusal {
+  claim fails == not @plan.categories.has(category)
+  claim if succeeds {
+    result.imbalance.is_at_most(result.worst_possible)
+      and result.worst_possible == @design.most_rounds()
+      and is_imbalance(result.imbalance, @dealers[category].counts, @design.weights)
+  }
+
+  claim if succeeds {
+    every group, tally in result.tallies {
+      tally.group == @plan.groups[group].name
+        and tally.assigned
+          == places_in(@entries.values(), category).count(place => place.group == group)
+    }
+  }
+
+  dealer = @dealers.get(category) else fail :unknown_category(category)
+  withdrawn =
+    List.filled_by(dealer.counts.size, group => @withdrawn_counts.get((category, group)) else 0)
+  balance.of_counts(@plan.groups, @design.weights, dealer.counts, withdrawn, @design.most_rounds())
+}
+
+// Reports the same for all categories together. They can all lean the same way at once, so the
+// worst possible is that of one category, times the number of categories.
+pub fn Trial.overall_balance(self) -> Balance {
+  claim result.imbalance.is_at_most(result.worst_possible)
+  claim result.worst_possible == @design.most_rounds() * @plan.categories.size
+
+  var assigned = List.filled(@plan.groups.size, 0), withdrawn = List.filled(@plan.groups.size, 0)
+  for at, category in @plan.categories {
+    invariant assigned.size == @plan.groups.size
+    invariant is_within(@design.most_rounds() * at, assigned, @design.weights)
+
+    spec before = assigned
+    counts = @dealers[category].counts
+    assigned = List.filled_by(counts.size, group => assigned[group] + counts[group])
+    proof bounds_add(
+      @design.most_rounds() * at,
+      before,
+      @design.most_rounds(),
+      counts,
+      assigned,
+      @design.weights,
+    )
+  }
+
+  for (_, group), count in @withdrawn_counts { withdrawn[group] += count }
+
+  worst_possible = i128(@design.most_rounds()) * @plan.categories.size
+  balance.of_counts(@plan.groups, @design.weights, assigned, withdrawn, worst_possible)
 }

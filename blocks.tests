@@ -89,3 +89,32 @@ test "only an assigned subject can withdraw" {
   _ = trial.assign("ann", "north")
   expect not trial.has_withdrawn("ann")
 }
+
+test "a withdrawal shows in the remaining balance alone" {
+  var trial = two_sites()
+  expect trial.enroll("north", 1) == "B"
+  for _ in 0..each(1, 2) { trial.withdraw("north 0") }
+  expect trial.balance("north") == Balance {
+    tallies: [
+      Tally { group: "A", assigned: 0, remaining: 0 },
+      Tally { group: "B", assigned: 1, remaining: 0 },
+    ],
+    imbalance: Fraction.new(1, 1),
+    worst_possible: 2,
+    remaining_imbalance: Fraction.new(0, 1),
+  }
+
+  expect trial.balance("west") fails :unknown_category("west")
+}
+
+test "the overall bound is reached when every category leans the same way" {
+  var imbalances = Set<Text>()
+  for seed_number in 0..100 {
+    var trial = Trial(plan_of([1, 1], [2], ["x", "y", "z"]), secret(seed_number))
+    for category in ["x", "y", "z"] { _ = trial.enroll(category, 1) }
+    expect trial.overall_balance().worst_possible == 3
+    imbalances.add("{trial.overall_balance().imbalance}")
+  }
+
+  expect imbalances == Set.of(["1", "3"])
+}

@@ -92,3 +92,50 @@ pub proof fn near_shares_are_within(bound: Int, rounds: Int, counts: [Int], weig
     prove counts[b] * weights[a] >= (rounds - bound) * weights[b] * weights[a]
   }
 }
+
+// Two sets of counts, added together, are within the sum of their bounds.
+pub proof fn bounds_add(
+  first_bound: Int,
+  first: [Int],
+  second_bound: Int,
+  second: [Int],
+  total: [Int],
+  weights: [Positive],
+) {
+  require first.size == second.size == total.size == weights.size
+  require is_within(first_bound, first, weights), is_within(second_bound, second, weights)
+  require every group, count in total { count == first[group] + second[group] }
+  claim is_within(first_bound + second_bound, total, weights)
+
+  prove every a in 0..total.size, b in 0..total.size {
+    lead(total, weights, a, b) == lead(first, weights, a, b) + lead(second, weights, a, b)
+  }
+}
+
+// A bound on every pair of groups is a bound on the imbalance, since that's some pair's gap.
+pub proof fn imbalance_meets_bound(
+  value: Fraction,
+  bound: Int,
+  counts: [Int],
+  weights: [Positive],
+) {
+  require counts.size == weights.size, is_imbalance(value, counts, weights)
+  claim if is_within(bound, counts, weights) { value.numerator <= bound * value.denominator }
+
+  prove every a in 0..counts.size, b in 0..counts.size {
+    if is_within(bound, counts, weights)
+        and lead(counts, weights, a, b) * value.denominator
+          == value.numerator * weights[a] * weights[b] {
+      value.numerator <= bound * value.denominator
+    }
+  } by {
+    fractions_chain(
+      value.numerator,
+      value.denominator,
+      lead(counts, weights, a, b),
+      weights[a] * weights[b],
+      bound,
+      1,
+    )
+  }
+}

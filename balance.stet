@@ -1,0 +1,52 @@
+import ./design { Group, Positive }
+import ./fraction { Fraction }
+import ./imbalance { imbalance, imbalance_meets_bound, is_imbalance, is_within }
+
+// The subjects that a group has been assigned, and how many of them haven't withdrawn.
+pub data Tally { group: Text, assigned: Int, remaining: Int }
+
+// An imbalance divides each group's count by its weight in lowest terms, and is the largest of
+// those minus the smallest. For 1:1 that's the difference in head count.
+pub data Balance {
+  // In the plan's order.
+  tallies: List<Tally>,
+  // Among all who were assigned, including any who withdrew.
+  imbalance: Fraction,
+  // The most that `imbalance` can ever be under this plan.
+  worst_possible: i128,
+  // Among those who haven't withdrawn. Nothing bounds this, since their places stay used.
+  remaining_imbalance: Fraction,
+}
+
+pub fn of_counts(
+  groups: [Group],
+  weights: [Positive],
+  assigned: [Int],
+  withdrawn: [Int],
+  worst_possible: i128,
+) -> Balance {
+  require groups.size >= 1, groups.size == weights.size == assigned.size == withdrawn.size
+  claim result.tallies.size == groups.size and result.worst_possible == worst_possible
+  claim every at, tally in result.tallies {
+    tally.group == groups[at].name and tally.assigned == assigned[at]
+  }
+
+  claim is_imbalance(result.imbalance, assigned, weights)
+  claim if is_within(worst_possible, assigned, weights) {
+    result.imbalance.is_at_most(worst_possible)
+  }
+
+  current = imbalance(assigned, weights)
+  proof imbalance_meets_bound(current, worst_possible, assigned, weights)
+  remaining = List.filled_by(groups.size, at => assigned[at] - withdrawn[at])
+  Balance {
+    tallies: List.filled_by(groups.size, at => Tally {
+      group: groups[at].name,
+      assigned: assigned[at],
+      remaining: remaining[at],
+    }),
+    imbalance: current,
+    worst_possible,
+    remaining_imbalance: imbalance(remaining, weights),
+  }
+}
