@@ -9,6 +9,7 @@ import ./design { Design }
 import ./fraction
 import ./imbalance { bounds_add, is_imbalance, is_within }
 import ./seed { Seed }
+import ./watcher
 
 pub type Plan = design.Plan
 pub type Group = design.Group
@@ -17,6 +18,7 @@ pub type ShortSeed = seed.ShortSeed
 pub type Balance = balance.Balance
 pub type Tally = balance.Tally
 pub type Fraction = fraction.Fraction
+pub type Guessability = watcher.Guessability
 
 // What the people who enroll subjects may see. It says nothing of blocks, since knowing where a
 // block ends would give its last places away. The number counts the trial's arrivals from 1.
@@ -218,4 +220,16 @@ pub fn Trial.overall_balance(self) -> Balance {
 
   worst_possible = i128(@design.most_rounds()) * @plan.categories.size
   balance.of_counts(@plan.groups, @design.weights, assigned, withdrawn, worst_possible)
+}
+
+// Reports how often a watcher who knew the plan, and saw each of a category's assignments as it was
+// made, could have guessed the next. It replays them all, so it takes time in proportion.
+pub fn Trial.guessability(self, category: Str) -> Guessability fails Refusal {
+  dealer = @dealers.get(category) else fail :unknown_category(category)
+  watcher.score(@design, [dealer.groups()])
+}
+
+// Reports the same for all categories together, for a watcher who knows each arrival's category.
+pub fn Trial.overall_guessability(self) -> Guessability {
+  watcher.score(@design, @dealers.map((_, dealer) => dealer.groups()))
 }

@@ -118,3 +118,14 @@ test "the overall bound is reached when every category leans the same way" {
 
   expect imbalances == Set.of(["1", "3"])
 }
+
+test "each category is watched by itself, and withdrawals hide nothing" {
+  var trial = Trial(plan_of([1, 1], [2], ["north", "south"]), secret(each(0..4)))
+  _ = trial.enroll("north", 1)
+  _ = trial.enroll("south", 4)
+  trial.withdraw("south 0")
+  expect trial.guessability("north").rate() == 0.5 and trial.guessability("south").rate() == 0.75
+  expect trial.overall_guessability()
+    == Guessability { assignments: 5, guessed: 3.5, certain: 2, blind_rate: 0.5 }
+  expect trial.guessability("west") fails :unknown_category("west")
+}

@@ -101,6 +101,9 @@ pub fn Dealer.new(take design: Design, take category: Text) -> Dealer {
   Dealer { design, category, places: [], counts: zeros, rounds: 0, block }
 }
 
+// Returns the group of each place so far.
+pub fn Dealer.groups(self) -> List<Int> { @places.map(place => place.group) }
+
 // Deals the next place, from a new block if the latest one is finished.
 pub fn Dealer.deal(edit self, seed: Seed) -> Place {
   claim @places == old @places + [result]

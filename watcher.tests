@@ -1,0 +1,112 @@
+import ./dealer { Dealer }
+import ./helpers { plan_of, secret }
+import ./seed { Seed }
+
+fn is_close(a: F64, b: F64) -> Bool { (a - b).abs() < 1e-9 }
+
+fn dealt(design: Design, count: Int, seed_number: Int) -> List<Int> {
+  seed = Seed(secret(seed_number))
+  var dealer = Dealer(design, "all")
+  for _ in 0..count { _ = dealer.deal(seed) }
+  dealer.groups()
+}
+
+test "in blocks of two, every second place is certain" {
+  result = score(Design(plan_of([1, 1], [2])), [[0, 1, 1, 0]])
+  expect result == Guessability { assignments: 4, guessed: 3.0, certain: 2, blind_rate: 0.5 }
+  expect result.rate() == 0.75
+}
+
+// Blackwell and Hodges (1957) give 17/24 for the best strategy against blocks of four.
+test "blocks of four have the published rate" {
+  orders: List<List<Int>> = [
+    [0, 0, 1, 1],
+    [0, 1, 0, 1],
+    [0, 1, 1, 0],
+    [1, 0, 0, 1],
+    [1, 0, 1, 0],
+    [1, 1, 0, 0],
+  ]
+  result = score(Design(plan_of([1, 1], [4])), orders)
+  expect result.rate() == 17.0 / 24.0 and result.certain == 8
+}
+
+test "a second block size hides an end, until the history gives it away" {
+  design = Design(plan_of([1, 1], [2, 4]))
+  expect score(design, [[0, 1]]).certain == 0
+  expect score(design, [[0, 0, 1, 1]]).certain == 2
+}
+
+test "with no assignments there's no rate" {
+  result = score(Design(plan_of([1, 3], [4])), [[]])
+  expect result.rate() is none and result.blind_rate == 0.75
+}
+
+test "the largest blocks don't overflow" {
+  design = Design(plan_of([1, 1], [2, Int.max_value() - 1]))
+  expect score(design, [dealt(design, 40, each(0..4))]).rate() is some(rate) and 0.0 < rate < 1.0
+}
+
+// The slow model: the probability that dealing starts with these groups, summed over every way of
+// cutting them into blocks.
+fn likelihood(weights: [Int], sizes: [Int], groups: [Int]) -> F64 {
+  if groups.is_empty() { return 1.0 }
+  var total = 0.0
+  for size in sizes {
+    var urn = weights.map(weight => size * weight / weights.sum()), chance = 1.0 / F64(sizes.size)
+    block = groups.first_items(size)
+    for at, group in block {
+      chance *= F64(urn[group]) / F64(size - at)
+      urn[group] -= 1
+    }
+
+    if chance > 0.0 {
+      total += chance * likelihood(weights, sizes, groups[block.size..])
+    }
+  }
+
+  total
+}
+
+test "the watcher agrees with one who tries every way of cutting the history into blocks" {
+  (weights, sizes): (List<Int>, List<Int>) =
+    each(([1, 1], [2, 4, 6]), ([2, 1], [3, 9]), ([1, 1], [4, 6]), ([3, 1, 2], [12, 6]))
+  design = Design(plan_of(weights, sizes))
+  history = dealt(design, 18, each(0..10))
+  var watcher = Watcher(design), guessed = 0.0, certain = 0
+  for at, actual in history {
+    so_far = likelihood(weights, sizes, history[..at])
+    chances = List.filled_by(
+      weights.size,
+      group => likelihood(weights, sizes, history[..at] + [group]) / so_far,
+    )
+    for group, chance in watcher.chances() { expect is_close(chance, chances[group]) }
+    watcher.see(actual, watcher.chances()[actual])
+
+    if chances.all(chance => chance < chances[actual] + 1e-9) {
+      guessed += 1.0 / F64(chances.count(chance => is_close(chance, chances[actual])))
+    }
+
+    if chances.count(chance => chance > 0.0) == 1 { certain += 1 }
+    result = score(design, [copy history[..at + 1]])
+    expect is_close(result.guessed, guessed) and result.certain == certain
+  }
+}
+
+// If the dealer had a pattern that the watcher doesn't know of, outcomes would stray from the
+// watcher's odds. Each band has over 1,000 cases, so its standard deviation is below 0.016.
+test "groups come up as often as the watcher expects" {
+  design = Design(plan_of([2, 1], [3, 6, 9]))
+  var watcher = Watcher(design), cases = [0; 3], surplus = [0.0; 3]
+  for group in dealt(design, 20_000, 0) {
+    chances = watcher.chances()
+    band = if chances[0] < 0.6 { 0 } else if chances[0] < 0.75 { 1 } else { 2 }
+    cases[band] += 1
+    surplus[band] += (if group == 0 { 1.0 } else { 0.0 }) - chances[0]
+    watcher.see(group, chances[group])
+  }
+
+  for band in 0..3 {
+    expect cases[band] > 1000 and surplus[band].abs() < 0.03 * F64(cases[band])
+  }
+}
