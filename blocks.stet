@@ -8,6 +8,7 @@ import ./dealer { Dealer, Place }
 import ./design { Design }
 import ./fraction
 import ./imbalance { bounds_add, is_imbalance, is_within }
+import ./record
 import ./seed { Seed }
 import ./watcher
 
@@ -19,6 +20,7 @@ pub type Balance = balance.Balance
 pub type Tally = balance.Tally
 pub type Fraction = fraction.Fraction
 pub type Guessability = watcher.Guessability
+pub type Trace = record.Trace
 
 // What the people who enroll subjects may see. It says nothing of blocks, since knowing where a
 // block ends would give its last places away. The number counts the trial's arrivals from 1.
@@ -46,7 +48,7 @@ pub type Trial {
   dealers: Map<Text, Dealer>,
   // By subject, in order of arrival.
   entries: Map<Text, Entry>,
-  // In order of withdrawal, and counted by category and group. Dealing never looks at these.
+  // Who has left, and how many from each category and group. Dealing never looks at these.
   withdrawn: Set<Text>,
   withdrawn_counts: Map<(Text, Int), Int>,
 }
@@ -167,6 +169,28 @@ pub spec fn Trial.same_but_for_withdrawals(self, other: Trial) -> Bool {
   identical((@plan, @seed, @design), (other.plan, other.seed, other.design))
     and identical(@dealers, other.dealers)
     and identical(@entries, other.entries)
+}
+
+// Returns where a subject's assignment came from, or none if it has none. A trace says where its
+// block ends, so keep it from anyone who enrolls subjects.
+pub fn Trial.trace_of(self, subject: Str) -> Trace? { @traced(try @entries.get(subject)) }
+
+// Returns every subject's trace, in order of arrival.
+pub fn Trial.traces(self) -> List<Trace> { @entries.map((_, entry) => @traced(entry)) }
+
+fn Trial.traced(self, entry: Entry) -> Trace {
+  Assignment { number, subject, category, group } = entry.assignment
+  Place { block, block_size, position, .. } = entry.place
+  Trace {
+    number,
+    subject,
+    category,
+    group,
+    block,
+    block_size,
+    position,
+    has_withdrawn: @has_withdrawn(subject),
+  }
 }
 
 // Reports how far a category is from the exact ratio, and how far it could ever be.

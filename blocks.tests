@@ -129,3 +129,43 @@ test "each category is watched by itself, and withdrawals hide nothing" {
     == Guessability { assignments: 5, guessed: 3.5, certain: 2, blind_rate: 0.5 }
   expect trial.guessability("west") fails :unknown_category("west")
 }
+
+test "a trace gives the block and the position in it" {
+  var trial = Trial(plan_of([1, 1], [4], ["north", "south"]), secret())
+  _ = trial.enroll("south", 2)
+  _ = trial.enroll("north", 6)
+  group = trial.assign("ann", "north").group
+  trial.withdraw("ann")
+  expect trial.trace_of("ann") == Trace {
+    number: 9,
+    subject: "ann",
+    category: "north",
+    group,
+    block: 2,
+    block_size: 4,
+    position: 3,
+    has_withdrawn: true,
+  }
+
+  expect trial.trace_of("bob") is none
+}
+
+test "the traces show the exact ratio in every finished block" (
+  seed_number: Int,
+  in_north: List<Bool>,
+) {
+  var trial = two_sites(seed_number)
+  for number, is_north in in_north {
+    _ = trial.enroll(if is_north { "north" } else { "south" }, 3, from: 3 * number)
+  }
+
+  traces = trial.traces()
+  expect traces.map(each => (each.number, each.subject, each.group))
+    == trial.assignments().map(each => (each.number, each.subject, each.group))
+  for _, block in traces.group_by(each => (each.category, each.block)) {
+    size = block[0].block_size
+    for at, each in block { expect each.position == at + 1 and each.block_size == size }
+    expect size is 3 | 6 and block.size <= size
+    if block.size == size { expect block.count(each => each.group == "B") == size / 3 }
+  }
+}
