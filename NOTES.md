@@ -19,3 +19,4 @@
 - A plan needs at least two groups, one block size and one category. A name or a size that's listed twice is refused, and so is a blank name.
 - Names and subjects are compared byte for byte, so "s1", "S1" and "S1 " are three subjects. A blank subject is refused.
 - Withdrawing twice is the same as withdrawing once. Withdrawing a subject who was never assigned is refused.
+- A saved record may be reformatted as JSON, but any other change to it is refused. So a plan can't be changed once its trial has started.

@@ -21,6 +21,7 @@ pub type Tally = balance.Tally
 pub type Fraction = fraction.Fraction
 pub type Guessability = watcher.Guessability
 pub type Trace = record.Trace
+pub type RestoreError = record.RestoreError
 
 // What the people who enroll subjects may see. It says nothing of blocks, since knowing where a
 // block ends would give its last places away. The number counts the trial's arrivals from 1.
@@ -256,4 +257,28 @@ pub fn Trial.guessability(self, category: Str) -> Guessability fails Refusal {
 // Reports the same for all categories together, for a watcher who knows each arrival's category.
 pub fn Trial.overall_guessability(self) -> Guessability {
   watcher.score(@design, @dealers.map((_, dealer) => dealer.groups()))
+}
+
+// Returns the plan and every trace as JSON, for `restore`. The secret isn't in it, but the blocks
+// are, so keep it from anyone who enrolls subjects.
+pub fn Trial.save(self) -> Text { record.write(@plan, @traces(), @seed) }
+
+// Brings back a saved trial, which then goes on as if it had never stopped. Every assignment is
+// dealt again and compared with the record, so this is also how to audit one.
+pub fn Trial.restore(saved: [u8], secret: [u8]) -> Trial fails RestoreError | ShortSeed {
+  found = record.read(saved, Seed(secret))
+  var trial = Trial(found.plan, secret) catch PlanError(e) { fail RestoreError.unreadable("{e}") }
+  for at, expected in found.traces {
+    differs = RestoreError.replay_differs(at + 1)
+    {
+      _ = trial.assign(expected.subject, expected.category)
+      if expected.has_withdrawn { trial.withdraw(expected.subject) }
+    } catch _ {
+      fail differs
+    }
+
+    if expected.number != at + 1 or trial.trace_of(expected.subject) != expected { fail differs }
+  }
+
+  trial
 }

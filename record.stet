@@ -1,4 +1,8 @@
-// The record of a trial, as an auditor sees it.
+// The record of a trial, as an auditor sees it and as it's saved.
+
+import json { Json }
+import ./design { Plan }
+import ./seed { Seed }
 
 // An assignment, and where it came from. Blocks are numbered from 1 in each category, and positions
 // from 1 in each block. A block is finished once it has a position that equals its size.
@@ -12,3 +16,53 @@ pub data Trace {
   position: Int,
   has_withdrawn: Bool,
 }
+
+pub data Record { plan: Plan, traces: List<Trace>, seal: Text }
+
+Record is Json { is_saved = true }
+
+pub type RestoreError = unreadable(Text) | seal_mismatch | replay_differs(Int)
+
+RestoreError is Shown {
+  fn text(self) -> Text {
+    match self {
+      :unreadable(reason) => "the record can't be read: {reason}"
+      :seal_mismatch => "the seed isn't this trial's, or the record has been altered"
+      :replay_differs(number) => "assignment {number} isn't the one that the plan and the seed give"
+    }
+  }
+}
+
+pub fn write(take plan: Plan, take traces: List<Trace>, seed: Seed) -> Text {
+  seal = seed.seal(sealed_text(plan, traces))
+  json.encode(Record { plan, traces, seal })
+}
+
+// Reads a record, and checks that it's just what was written with this seed. A replay alone
+// wouldn't notice two subjects being swapped, or a wrong seed that agrees on the first few groups.
+pub fn read(saved: [u8], seed: Seed) -> Record fails RestoreError {
+  record = json.decode_strict<Record>(saved) catch e { fail :unreadable("{e}") }
+  if not seed.is_seal_of(record.seal, sealed_text(record.plan, record.traces)) {
+    fail :seal_mismatch
+  }
+
+  record
+}
+
+// Spells out all that a record says. It isn't the JSON, which may be reformatted without harm.
+// Each name follows its length, so no two records have the same text.
+fn sealed_text(plan: Plan, traces: [Trace]) -> Text {
+  var text = ""
+  for group in plan.groups { text.add("group {with_length(group.name)} {group.weight}\n") }
+  for size in plan.block_sizes { text.add("size {size}\n") }
+  for category in plan.categories { text.add("category {with_length(category)}\n") }
+  for each in traces {
+    text.add("subject {each.number} {with_length(each.subject)} {with_length(each.category)} ")
+    text.add("{with_length(each.group)} {each.block} {each.block_size} {each.position} ")
+    text.add("{each.has_withdrawn}\n")
+  }
+
+  text
+}
+
+fn with_length(name: Str) -> Text { "{name.size}:{name}" }

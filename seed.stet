@@ -3,6 +3,7 @@
 //
 // Saved trials depend on every byte of the messages that are hashed here.
 
+import codec
 import sha256
 
 // A shorter secret could be found by trying each one against the assignments so far.
@@ -39,4 +40,11 @@ pub fn Seed.draw(self, choice: Choice, number: Int, category: Str, limit: Int) -
   }
 
   remainder
+}
+
+// Returns a code for a text, which only someone with the secret could have made.
+pub fn Seed.seal(self, text: Str) -> Text { codec.hex(sha256.hmac_bytes(@secret, "seal:{text}")) }
+
+pub fn Seed.is_seal_of(self, seal: Str, text: Str) -> Bool {
+  sha256.constant_time_eq(seal, @seal(text))
 }

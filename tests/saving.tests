@@ -1,0 +1,91 @@
+import json
+import ../blocks { Trial }
+import ../helpers { plan_of, secret }
+import ../record
+import ../seed { Seed }
+
+// Written by a separate program in Python. Every later version has to restore it.
+const saved = `{"plan":{"groups":[{"name":"A","weight":2},{"name":"B","weight":1}],`
+  + `"block_sizes":[3,6],"categories":["north"]},"traces":[`
+  + `{"number":1,"subject":"ann","category":"north","group":"B",`
+  + `"block":1,"block_size":6,"position":1,"has_withdrawn":true},`
+  + `{"number":2,"subject":"bob","category":"north","group":"A",`
+  + `"block":1,"block_size":6,"position":2,"has_withdrawn":false}],`
+  + `"seal":"aea475930ed3ab2260db76aa8e433a4e1ee9abc4537b853cd4fa8a954011e874"}`
+
+fn ann_and_bob() -> Trial {
+  var trial = Trial.new(plan_of([2, 1], [3, 6], ["north"]), secret())
+  for subject in ["ann", "bob"] { _ = trial.assign(subject, "north") }
+  trial.withdraw("ann")
+  trial
+}
+
+test "the saved form doesn't change, and may be reformatted" {
+  expect ann_and_bob().save() == saved
+  expect Trial.restore(saved, secret()).traces() == ann_and_bob().traces()
+  expect Trial.restore(json.pretty(saved), secret()).save() == saved
+}
+
+type Arrival { subject: Text, is_north: Bool, withdraws: Bool }
+
+test "a trial that's restored after every arrival matches one that never stopped" (
+  seed_number: Int,
+  arrivals: List<Arrival>,
+) {
+  key = secret(seed_number)
+  var steady = Trial.new(plan_of([2, 1], [3, 6], ["north", "so\"uth\n"]), key)
+  var restarted = copy steady
+  for arrival in arrivals {
+    subject = "#{arrival.subject}"
+    category = steady.plan.categories[if arrival.is_north { 0 } else { 1 }]
+    expect restarted.assign(subject, category) == steady.assign(subject, category)
+    if arrival.withdraws {
+      restarted.withdraw(subject)
+      steady.withdraw(subject)
+    }
+
+    restarted = Trial.restore(restarted.save(), key)
+    expect restarted.traces() == steady.traces()
+    expect restarted.overall_balance() == steady.overall_balance()
+  }
+}
+
+test "the wrong seed is refused, even before anyone is assigned" {
+  empty = Trial.new(plan_of([1, 1], [2]), secret()).save()
+  expect Trial.restore(empty, secret(1)) fails :seal_mismatch
+  expect Trial.restore(saved, secret(1)) fails :seal_mismatch
+}
+
+test "a change to any one byte of a record is refused" {
+  for at in 0..saved.size {
+    var damaged = copy saved.bytes
+    damaged[at] ^= 1
+    expect Trial.restore(damaged, secret()) fails :seal_mismatch | :unreadable(_)
+  }
+}
+
+test "a record that's cut short is refused" {
+  for size in 0..saved.size {
+    expect Trial.restore(saved.bytes[..size], secret()) fails :unreadable(_)
+  }
+}
+
+test "swapped subjects and an erased withdrawal are refused" {
+  swapped = saved.replace("ann", "tmp").replace("bob", "ann").replace("tmp", "bob")
+  expect Trial.restore(swapped, secret()) fails :seal_mismatch
+  expect Trial.restore(saved.replace("true", "false"), secret()) fails :seal_mismatch
+}
+
+test "even the seed's holder can't seal an assignment that wasn't dealt" {
+  trial = ann_and_bob()
+  var traces = trial.traces()
+  match each(0..4) {
+    0 => traces[1].group = if traces[1].group == "A" { "B" } else { "A" }
+    1 => traces[1].category = "west"
+    2 => traces[1].block_size = 9
+    else => traces[1] = traces[0]
+  }
+
+  forged = record.write(trial.plan, traces, Seed(secret()))
+  expect Trial.restore(forged, secret()) fails :replay_differs(2)
+}
