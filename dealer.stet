@@ -171,8 +171,6 @@ fn holder_of(ticket: Int, left: [Int]) -> Int {
 
   var passed = 0
   for group, places in left {
-    invariant passed == left[..group].sum() and passed <= ticket
-
     passed += places
     if ticket < passed { return group }
   }

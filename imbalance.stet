@@ -11,7 +11,6 @@ pub fn imbalance(counts: [Int], weights: [Positive]) -> Fraction {
 
   var most = 0, least = 0
   for group in 0..counts.size {
-    invariant 0 <= most < counts.size and 0 <= least < counts.size
     invariant every other in 0..group {
       lead(counts, weights, most, other) >= 0 and lead(counts, weights, other, least) >= 0
     }

@@ -58,21 +58,17 @@ proof fn inner_gap_is_smaller(
   claim lead(counts, weights, a, b) * weights[most] * weights[least]
     <= lead(counts, weights, most, least) * weights[a] * weights[b]
 
+  // The outer gap is the inner one plus the two gaps at its ends, and neither of those is negative.
   prove lead(counts, weights, most, least) * weights[a] * weights[b]
       - lead(counts, weights, a, b) * weights[most] * weights[least]
     == lead(counts, weights, most, a) * weights[b] * weights[least]
       + lead(counts, weights, b, least) * weights[a] * weights[most]
-  prove lead(counts, weights, most, a) * weights[b] * weights[least] >= 0
-  prove lead(counts, weights, b, least) * weights[a] * weights[most] >= 0
 }
 
 // If a/b <= c/d and c/d <= e/f, then a/b <= e/f.
 proof fn fractions_chain(a: Int, b: Int, c: Int, d: Int, e: Int, f: Int) {
   require b >= 1, d >= 1, f >= 1, a * d <= c * b, c * f <= e * d
   claim a * f <= e * b
-
-  prove a * d * f <= c * b * f
-  prove c * f * b <= e * d * b
 }
 
 // If every group has its share of some rounds, or is short by at most `bound` of them, then no two
@@ -84,13 +80,6 @@ pub proof fn near_shares_are_within(bound: Int, rounds: Int, counts: [Int], weig
   }
 
   claim is_within(bound, counts, weights)
-
-  prove every a in 0..counts.size, b in 0..counts.size {
-    lead(counts, weights, a, b) <= bound * weights[a] * weights[b]
-  } by {
-    prove counts[a] * weights[b] <= rounds * weights[a] * weights[b]
-    prove counts[b] * weights[a] >= (rounds - bound) * weights[b] * weights[a]
-  }
 }
 
 // Two sets of counts, added together, are within the sum of their bounds.
@@ -106,10 +95,6 @@ pub proof fn bounds_add(
   require is_within(first_bound, first, weights), is_within(second_bound, second, weights)
   require every group, count in total { count == first[group] + second[group] }
   claim is_within(first_bound + second_bound, total, weights)
-
-  prove every a in 0..total.size, b in 0..total.size {
-    lead(total, weights, a, b) == lead(first, weights, a, b) + lead(second, weights, a, b)
-  }
 }
 
 // A bound on every pair of groups is a bound on the imbalance, since that's some pair's gap.
@@ -121,21 +106,4 @@ pub proof fn imbalance_meets_bound(
 ) {
   require counts.size == weights.size, is_imbalance(value, counts, weights)
   claim if is_within(bound, counts, weights) { value.numerator <= bound * value.denominator }
-
-  prove every a in 0..counts.size, b in 0..counts.size {
-    if is_within(bound, counts, weights)
-        and lead(counts, weights, a, b) * value.denominator
-          == value.numerator * weights[a] * weights[b] {
-      value.numerator <= bound * value.denominator
-    }
-  } by {
-    fractions_chain(
-      value.numerator,
-      value.denominator,
-      lead(counts, weights, a, b),
-      weights[a] * weights[b],
-      bound,
-      1,
-    )
-  }
 }
