@@ -73,6 +73,9 @@ pub type Trial {
       and entry.assignment.group == @plan.groups[entry.place.group].name
   }
 
+  // Arrivals are numbered from 1, in order.
+  claim every at, entry in @entries.values() { entry.assignment.number == at + 1 }
+
 spec fn places_in(entries: [Entry], category: Text) -> [Place] {
   entries.filter(entry => entry.assignment.category == category).map(entry => entry.place)
 }
@@ -111,7 +114,15 @@ pub fn Trial.new(take plan: Plan, secret: [u8]) -> Trial fails PlanError | Short
 pub fn Trial.find(self, subject: Str) -> Assignment? { @entries.get(subject)?.assignment }
 
 // Returns every assignment, in order of arrival.
-pub fn Trial.assignments(self) -> List<Assignment> { @entries.map((_, entry) => entry.assignment) }
+pub fn Trial.assignments(self) -> List<Assignment> {
+  claim result.size == @entries.size
+  claim every at, listed in result { listed.number == at + 1 and @find(listed.subject) == listed }
+  claim every subject: Text {
+    if @find(subject) is some(told) { result.has(told) }
+  }
+
+  @entries.map((_, entry) => entry.assignment)
+}
 
 // Gives a new subject its category's next place. A subject that already has an assignment gets that
 // one again, whatever category is passed.
@@ -174,10 +185,36 @@ pub spec fn Trial.same_but_for_withdrawals(self, other: Trial) -> Bool {
 
 // Returns where a subject's assignment came from, or none if it has none. A trace says where its
 // block ends, so keep it from anyone who enrolls subjects.
-pub fn Trial.trace_of(self, subject: Str) -> Trace? { @traced(try @entries.get(subject)) }
+pub fn Trial.trace_of(self, subject: Str) -> Trace? {
+  claim (result is none) == (@find(subject) is none)
+  claim if result is some(found) {
+    is_trace_of(found, @entries[subject]) and found.has_withdrawn == @has_withdrawn(subject)
+  }
+
+  @traced(try @entries.get(subject))
+}
 
 // Returns every subject's trace, in order of arrival.
-pub fn Trial.traces(self) -> List<Trace> { @entries.map((_, entry) => @traced(entry)) }
+pub fn Trial.traces(self) -> List<Trace> {
+  claim result.size == @entries.size
+  claim every at, listed in result {
+    listed.number == at + 1 and @trace_of(listed.subject) == listed
+  }
+
+  claim every subject: Text {
+    if @trace_of(subject) is some(found) { result.has(found) }
+  }
+
+  @entries.map((_, entry) => @traced(entry))
+}
+
+// Whether a trace says just what its subject was told, and which place it was dealt.
+spec fn is_trace_of(shown: Trace, entry: Entry) -> Bool {
+  (shown.number, shown.subject) == (entry.assignment.number, entry.assignment.subject)
+    and (shown.category, shown.group) == (entry.assignment.category, entry.assignment.group)
+    and (shown.block, shown.block_size) == (entry.place.block, entry.place.block_size)
+    and shown.position == entry.place.position
+}
 
 fn Trial.traced(self, entry: Entry) -> Trace {
   Assignment { number, subject, category, group } = entry.assignment

@@ -1,0 +1,71 @@
+// Audits long trials from outside. The model follows README.md's "Checking an assignment without
+// this package", and shares no code with the package.
+
+import sha256
+import ../blocks { Assignment, Plan, Trace, Trial }
+import ../helpers { plan_of, secret }
+
+fn draw(key: [u8], kind: Str, number: Int, category: Str, limit: Int) -> Int {
+  var remainder = 0
+  for byte in sha256.hmac_bytes(key, "{kind}:{number}:{category}") {
+    remainder = (remainder * 256 + byte) % limit
+  }
+
+  remainder
+}
+
+// One category's latest block, with a slip of paper for each place that's left in it.
+type Urn { places: Int = 0, block: Int = 0, block_size: Int = 0, slips: List<Text> = [] }
+
+fn Urn.pick(edit self, plan: Plan, key: [u8], category: Str) -> Text {
+  if @slips.is_empty() {
+    @block += 1
+    @block_size = plan.block_sizes[draw(key, "size", @block, category, plan.block_sizes.size)]
+    total = plan.groups.sum(group => group.weight)
+    for group in plan.groups {
+      @slips.grow_by(@block_size * group.weight / total, group.name)
+    }
+  }
+
+  @places += 1
+  @slips.remove(draw(key, "place", @places, category, @slips.size))
+}
+
+// Enrolls this many subjects, of whom half go to the first category and every seventh withdraws.
+fn audit(plan: Plan, key: [u8], subjects: Int) {
+  var trial = Trial.new(plan, key), urns = Map<Text, Urn>()
+  var told = List<Assignment>(), traces = List<Trace>()
+  for number in 1..=subjects {
+    subject = "subject {number}"
+    category = plan.categories[if number % 2 == 0 { 0 } else { number / 2 % plan.categories.size }]
+    edit urn = urns.get_or_insert(category, Urn {})
+    group = urn.pick(plan, key, category)
+    told.push(Assignment { number, subject, category, group })
+    traces.push(Trace {
+      number,
+      subject,
+      category,
+      group,
+      block: urn.block,
+      block_size: urn.block_size,
+      position: urn.block_size - urn.slips.size,
+      has_withdrawn: number % 7 == 0,
+    })
+
+    expect trial.assign(subject, category) == told[number - 1]
+    if number % 7 == 0 { trial.withdraw(subject) }
+  }
+
+  expect trial.assignments() == told and trial.traces() == traces
+  for each in traces { expect trial.trace_of(each.subject) == each }
+}
+
+test "a long trial can be worked out again from its plan and its secret" {
+  (weights, sizes): (List<Int>, List<Int>) =
+    each(([1, 1], [2]), ([2, 2, 4], [8, 4, 12]), ([3, 1, 2, 1, 1], [8, 400, 16, 24, 32]))
+  audit(plan_of(weights, sizes, ["north", "North", "Zürich: over 65", "4:north"]), secret(), 3000)
+}
+
+test "so can a trial with any secret" (start: [u8; 16], rest: List<u8>) {
+  audit(plan_of([2, 1], [6, 3], ["north", "south"]), concat([start, rest]), 20)
+}
