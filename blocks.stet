@@ -3,9 +3,12 @@
 
 pub module
 
+part proofs/blocks
+
+import ./audit { fills_blocks_in_order, has_exact_ratio, traces_in }
 import ./balance
-import ./dealer { Dealer, Place }
-import ./design { Design }
+import ./dealer { Dealer, Place, comes_next, in_block }
+import ./design { Design, Positive }
 import ./fraction
 import ./imbalance { bounds_add, is_imbalance, is_within }
 import ./record
@@ -54,7 +57,7 @@ pub type Trial {
   withdrawn_counts: Map<(Text, Int), Int>,
 }
   claim every subject in @withdrawn { @entries.has(subject) }
-  claim @design.follows(@plan)
+  claim @design.follows(@plan) and @plan.has_distinct_groups()
   claim every category: Text { @dealers.has(category) == @plan.categories.has(category) }
   claim every category, dealer in @dealers {
     dealer.design == @design and dealer.category == category
@@ -78,12 +81,6 @@ pub type Trial {
 
 spec fn places_in(entries: [Entry], category: Text) -> [Place] {
   entries.filter(entry => entry.assignment.category == category).map(entry => entry.place)
-}
-
-proof fn one_more_entry(entries: [Entry], entry: Entry, category: Text) {
-  claim places_in(entries + [entry], category)
-    == places_in(entries, category)
-      + if entry.assignment.category == category { [entry.place] } else { [] }
 }
 
 // Starts a trial. The secret decides every assignment, so take it from `Random.bytes(32)`, use it
@@ -203,6 +200,15 @@ pub fn Trial.traces(self) -> List<Trace> {
 
   claim every subject: Text {
     if @trace_of(subject) is some(found) { result.has(found) }
+  }
+
+  // The block rules hold of what an auditor is shown.
+  claim every listed in result { @plan.categories.has(listed.category) }
+  claim every category in @plan.categories {
+    fills_blocks_in_order(traces_in(result, category), @plan)
+      and has_exact_ratio(traces_in(result, category), @plan)
+  } by {
+    traces_keep_block_rules(self, result, category)
   }
 
   @entries.map((_, entry) => @traced(entry))

@@ -53,7 +53,7 @@ pub type Design {
   claim every size in @block_sizes { size % @round_size == 0 }
 
 pub fn Design.new(plan: Plan) -> Design fails PlanError {
-  claim if succeeds { result.follows(plan) }
+  claim if succeeds { result.follows(plan) and plan.has_distinct_groups() }
 
   check_lists(plan)
   weights = lowest_terms(plan.groups.map(group => group.weight))
@@ -88,7 +88,15 @@ pub spec fn Design.follows(self, plan: Plan) -> Bool {
     }
 }
 
+pub spec fn Plan.total_weight(self) -> Int { @groups.sum(group => group.weight) }
+
+pub spec fn Plan.has_distinct_groups(self) -> Bool {
+  every a in 0..@groups.size, b in 0..a { @groups[a].name != @groups[b].name }
+}
+
 fn check_lists(plan: Plan) fails PlanError {
+  claim if succeeds { plan.has_distinct_groups() }
+
   if plan.groups.size < 2 { fail :too_few_groups }
   if plan.block_sizes.is_empty() { fail :no_block_sizes }
   if plan.categories.is_empty() { fail :no_categories }
@@ -106,8 +114,12 @@ fn check_lists(plan: Plan) fails PlanError {
 }
 
 fn first_repeat<T: Key + Copy + Owned>(items: [T]) -> T? {
+  claim (result is none) == every a in 0..items.size, b in 0..a { items[a] != items[b] }
+
   var seen = Set<T>()
-  for item in items {
+  for at, item in items {
+    invariant every other: T { seen.has(other) == items[..at].has(other) }
+
     if not seen.add(item) { return item }
   }
 

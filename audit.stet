@@ -1,0 +1,37 @@
+// The block rules, as an auditor would check them with only the plan and the traces in hand.
+
+import ./design { Plan }
+import ./record { Trace }
+
+pub spec fn traces_in(traces: [Trace], category: Text) -> [Trace] {
+  traces.filter(each => each.category == category)
+}
+
+// Whether one category's traces fill blocks of the plan's sizes one after another, with no gap or
+// repeat.
+pub spec fn fills_blocks_in_order(run: [Trace], plan: Plan) -> Bool {
+  (every each in run { plan.block_sizes.has(each.block_size) })
+    and (if run.size > 0 { run[0].block == 1 and run[0].position == 1 })
+    and every at in 1..run.size { is_next_trace(run[at - 1], run[at]) }
+}
+
+pub spec fn is_next_trace(before: Trace, after: Trace) -> Bool {
+  if before.position == before.block_size {
+    after.block == before.block + 1 and after.position == 1
+  } else {
+    (after.block, after.block_size) == (before.block, before.block_size)
+      and after.position == before.position + 1
+      and after.position <= after.block_size
+  }
+}
+
+// Whether each group has just its share of every finished block in one category's traces. The
+// shares are those that the plan declares, before they're reduced to lowest terms.
+pub spec fn has_exact_ratio(run: [Trace], plan: Plan) -> Bool {
+  every last in run, group in plan.groups {
+    if last.position == last.block_size {
+      run.count(each => each.block == last.block and each.group == group.name) * plan.total_weight()
+        == last.block_size * group.weight
+    }
+  }
+}

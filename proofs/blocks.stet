@@ -1,0 +1,106 @@
+part of blocks
+
+proof fn one_more_entry(entries: [Entry], entry: Entry, category: Text) {
+  claim places_in(entries + [entry], category)
+    == places_in(entries, category)
+      + if entry.assignment.category == category { [entry.place] } else { [] }
+}
+
+// Whether these traces show these places, one for one.
+spec fn shows_places(run: [Trace], places: [Place], plan: Plan) -> Bool {
+  run.size == places.size and every at, place in places { shows_place(run[at], place, plan) }
+}
+
+spec fn shows_place(shown: Trace, place: Place, plan: Plan) -> Bool {
+  shown.block == place.block
+    and shown.block_size == place.block_size
+    and shown.position == place.position
+    and 0 <= place.group < plan.groups.size
+    and shown.group == plan.groups[place.group].name
+}
+
+// A category's traces show its dealer's places, so the dealer's rules carry over to them.
+proof fn traces_keep_block_rules(trial: Trial, traces: [Trace], category: Text) {
+  require trial.plan.categories.has(category), traces.size == trial.entries.size
+  require every at, entry in trial.entries.values() { is_trace_of(traces[at], entry) }
+  claim fills_blocks_in_order(traces_in(traces, category), trial.plan)
+  claim has_exact_ratio(traces_in(traces, category), trial.plan)
+
+  category_shows_its_places(traces, trial.entries.values(), trial.plan, category)
+  order_carries_over(traces_in(traces, category), trial.dealers[category], trial.plan)
+  ratio_carries_over(traces_in(traces, category), trial.dealers[category], trial.plan)
+}
+
+proof fn category_shows_its_places(traces: [Trace], entries: [Entry], plan: Plan, category: Text) {
+  require traces.size == entries.size
+  require every at, entry in entries {
+    traces[at].category == entry.assignment.category and shows_place(traces[at], entry.place, plan)
+  }
+
+  claim shows_places(traces_in(traces, category), places_in(entries, category), plan)
+
+  if entries.size > 0 {
+    last = entries.size - 1
+    category_shows_its_places(traces[..last], entries[..last], plan, category)
+  }
+}
+
+proof fn order_carries_over(run: [Trace], dealer: Dealer, plan: Plan) {
+  require shows_places(run, dealer.places, plan), dealer.design.follows(plan)
+  claim fills_blocks_in_order(run, plan)
+}
+
+proof fn ratio_carries_over(run: [Trace], dealer: Dealer, plan: Plan) {
+  require shows_places(run, dealer.places, plan)
+  require dealer.design.follows(plan), plan.has_distinct_groups()
+  claim has_exact_ratio(run, plan)
+
+  prove every at in 0..run.size, group in 0..plan.groups.size {
+    if run[at].position == run[at].block_size {
+      run.count(each => each.block == run[at].block and each.group == plan.groups[group].name)
+          * plan.total_weight()
+        == run[at].block_size * plan.groups[group].weight
+    }
+  } by {
+    names_count_as_indexes(run, dealer.places, plan, run[at].block, group)
+    if run[at].position == run[at].block_size {
+      share_is_declared(
+        dealer.design,
+        plan,
+        group,
+        in_block(dealer.places, run[at].block, group),
+        run[at].block_size,
+      )
+    }
+  }
+}
+
+// No two groups have the same name, so counting by name is counting by index.
+proof fn names_count_as_indexes(run: [Trace], places: [Place], plan: Plan, block: Int, group: Int) {
+  require shows_places(run, places, plan), plan.has_distinct_groups(), 0 <= group < plan.groups.size
+  claim run.count(each => each.block == block and each.group == plan.groups[group].name)
+    == in_block(places, block, group)
+
+  if run.size > 0 {
+    names_count_as_indexes(run[..run.size - 1], places[..run.size - 1], plan, block, group)
+  }
+}
+
+// A share of the ratio in lowest terms is the same share of the ratio that was declared.
+proof fn share_is_declared(design: Design, plan: Plan, group: Int, count: Int, size: Int) {
+  require design.follows(plan), 0 <= group < plan.groups.size
+  require count * design.round_size == size * design.weights[group]
+  claim count * plan.total_weight() == size * plan.groups[group].weight
+
+  totals_scale(plan.groups, design.weights, design.weights[0], plan.groups[0].weight)
+}
+
+proof fn totals_scale(groups: [Group], weights: [Positive], a: Int, b: Int) {
+  require groups.size == weights.size
+  require every at, group in groups { group.weight * a == b * weights[at] }
+  claim groups.sum(group => group.weight) * a == b * weights.sum()
+
+  if groups.size > 0 {
+    totals_scale(groups[..groups.size - 1], weights[..groups.size - 1], a, b)
+  }
+}
