@@ -18,6 +18,17 @@ pub data Balance {
   remaining_imbalance: Fraction,
 }
 
+// Whether there's a tally for each group, and both imbalances are those of the tallies.
+pub spec fn measures_its_tallies(report: Balance, weights: [Positive]) -> Bool {
+  report.tallies.size == weights.size
+    and is_imbalance(report.imbalance, report.tallies.map(tally => tally.assigned), weights)
+    and is_imbalance(
+      report.remaining_imbalance,
+      report.tallies.map(tally => tally.remaining),
+      weights,
+    )
+}
+
 pub fn of_counts(
   groups: [Group],
   weights: [Positive],
@@ -28,7 +39,13 @@ pub fn of_counts(
   require groups.size >= 1, groups.size == weights.size == assigned.size == withdrawn.size
   claim result.tallies.size == groups.size and result.worst_possible == worst_possible
   claim every at, tally in result.tallies {
-    tally.group == groups[at].name and tally.assigned == assigned[at]
+    tally.group == groups[at].name
+      and tally.assigned == assigned[at]
+      and tally.remaining == assigned[at] - withdrawn[at]
+  }
+
+  claim measures_its_tallies(result, weights) by {
+    prove result.tallies.map(tally => tally.assigned) == assigned
   }
 
   claim is_imbalance(result.imbalance, assigned, weights)

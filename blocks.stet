@@ -8,7 +8,7 @@ part proofs/blocks
 import ./audit { fills_blocks_in_order, has_exact_ratio, traces_in }
 import ./balance
 import ./dealer { Dealer, Place, comes_next, in_block }
-import ./design { Design, Positive }
+import ./design { Design }
 import ./fraction
 import ./imbalance { bounds_add, is_imbalance, is_within }
 import ./record
@@ -57,7 +57,7 @@ pub type Trial {
   withdrawn_counts: Map<(Text, Int), Int>,
 }
   claim every subject in @withdrawn { @entries.has(subject) }
-  claim @design.follows(@plan) and @plan.has_distinct_groups()
+  claim @design.follows(@plan) and @plan.has_distinct_names()
   claim every category: Text { @dealers.has(category) == @plan.categories.has(category) }
   claim every category, dealer in @dealers {
     dealer.design == @design and dealer.category == category
@@ -79,8 +79,35 @@ pub type Trial {
   // Arrivals are numbered from 1, in order.
   claim every at, entry in @entries.values() { entry.assignment.number == at + 1 }
 
+  // The counts of those who left are those of the subjects who left, by category and in all.
+  claim every category: Text, group: Int {
+    (@withdrawn_counts.get((category, group)) else 0)
+      == withdrawn_from(@entries.values(), @withdrawn, category, group)
+  }
+
+  claim every group: Int {
+    total_for(@withdrawn_counts.entry_list(), group)
+      == withdrawn_in_all(@entries.values(), @withdrawn, group)
+  }
+
 spec fn places_in(entries: [Entry], category: Text) -> [Place] {
   entries.filter(entry => entry.assignment.category == category).map(entry => entry.place)
+}
+
+spec fn withdrawn_from(entries: [Entry], withdrawn: Set<Text>, category: Text, group: Int) -> Int {
+  entries.count(
+    entry => entry.assignment.category == category
+      and entry.place.group == group
+      and withdrawn.has(entry.assignment.subject)
+  )
+}
+
+spec fn withdrawn_in_all(entries: [Entry], withdrawn: Set<Text>, group: Int) -> Int {
+  entries.count(entry => entry.place.group == group and withdrawn.has(entry.assignment.subject))
+}
+
+spec fn total_for(counts: [MapEntry<(Text, Int), Int>], group: Int) -> Int {
+  counts.sum(each => if each.key.1 == group { each.value } else { 0 })
 }
 
 // Starts a trial. The secret decides every assignment, so take it from `Random.bytes(32)`, use it
@@ -90,11 +117,7 @@ pub fn Trial.new(take plan: Plan, secret: [u8]) -> Trial fails PlanError | Short
 
   design = Design(plan)
   var dealers = Map<Text, Dealer>()
-  for at, category in plan.categories {
-    invariant every name: Text { dealers.has(name) == plan.categories[..at].has(name) }
-
-    dealers[category] = Dealer(design, category)
-  }
+  for category in plan.categories { dealers[category] = Dealer(design, category) }
 
   Trial {
     plan,
@@ -169,6 +192,7 @@ pub fn Trial.withdraw(edit self, subject: Str) fails Refusal {
   entry = @entries.get(subject) else fail :unknown_subject(subject)
   if @withdrawn.add(subject) {
     @withdrawn_counts.increment((entry.assignment.category, entry.place.group))
+    proof one_more_leaves(old self, subject, @withdrawn)
   }
 }
 
@@ -240,6 +264,7 @@ fn Trial.traced(self, entry: Entry) -> Trace {
 // Reports how far a category is from the exact ratio, and how far it could ever be.
 pub fn Trial.balance(self, category: Str) -> Balance fails Refusal {
   claim fails == not @plan.categories.has(category)
+  claim if succeeds { balance.measures_its_tallies(result, @design.weights) }
   claim if succeeds {
     result.imbalance.is_at_most(result.worst_possible)
       and result.worst_possible == @design.most_rounds()
@@ -251,6 +276,8 @@ pub fn Trial.balance(self, category: Str) -> Balance fails Refusal {
       tally.group == @plan.groups[group].name
         and tally.assigned
           == places_in(@entries.values(), category).count(place => place.group == group)
+        and tally.remaining
+          == tally.assigned - withdrawn_from(@entries.values(), @withdrawn, category, group)
     }
   }
 
@@ -265,11 +292,20 @@ pub fn Trial.balance(self, category: Str) -> Balance fails Refusal {
 pub fn Trial.overall_balance(self) -> Balance {
   claim result.imbalance.is_at_most(result.worst_possible)
   claim result.worst_possible == @design.most_rounds() * @plan.categories.size
+  claim balance.measures_its_tallies(result, @design.weights)
+  claim every group, tally in result.tallies {
+    tally.group == @plan.groups[group].name
+      and tally.assigned == @entries.values().count(entry => entry.place.group == group)
+      and tally.remaining == tally.assigned - withdrawn_in_all(@entries.values(), @withdrawn, group)
+  }
 
-  var assigned = List.filled(@plan.groups.size, 0), withdrawn = List.filled(@plan.groups.size, 0)
+  var assigned = List.filled(@plan.groups.size, 0)
   for at, category in @plan.categories {
     invariant assigned.size == @plan.groups.size
     invariant is_within(@design.most_rounds() * at, assigned, @design.weights)
+    invariant every group, count in assigned {
+      count == assigned_among(@entries.values(), @plan.categories[..at], group)
+    }
 
     spec before = assigned
     counts = @dealers[category].counts
@@ -282,12 +318,23 @@ pub fn Trial.overall_balance(self) -> Balance {
       assigned,
       @design.weights,
     )
+
+    proof one_more_category(@entries.values(), @plan.categories, at)
   }
 
-  for (_, group), count in @withdrawn_counts { withdrawn[group] += count }
-
+  proof categories_cover_everyone(self)
+  withdrawn = totals_by_group(@withdrawn_counts, @plan.groups.size)
   worst_possible = i128(@design.most_rounds()) * @plan.categories.size
   balance.of_counts(@plan.groups, @design.weights, assigned, withdrawn, worst_possible)
+}
+
+fn totals_by_group(counts: Map<(Text, Int), Int>, groups: Size) -> List<Int> {
+  claim result.size == groups
+  claim every group, total in result { total == total_for(counts.entry_list(), group) }
+
+  var totals = List.filled(groups, 0)
+  for (_, group), count in counts { totals[group] += count }
+  totals
 }
 
 // Reports how often a watcher who knew the plan, and saw each of a category's assignments as it was

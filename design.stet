@@ -53,7 +53,7 @@ pub type Design {
   claim every size in @block_sizes { size % @round_size == 0 }
 
 pub fn Design.new(plan: Plan) -> Design fails PlanError {
-  claim if succeeds { result.follows(plan) and plan.has_distinct_groups() }
+  claim if succeeds { result.follows(plan) and plan.has_distinct_names() }
 
   check_lists(plan)
   weights = lowest_terms(plan.groups.map(group => group.weight))
@@ -90,12 +90,13 @@ pub spec fn Design.follows(self, plan: Plan) -> Bool {
 
 pub spec fn Plan.total_weight(self) -> Int { @groups.sum(group => group.weight) }
 
-pub spec fn Plan.has_distinct_groups(self) -> Bool {
-  every a in 0..@groups.size, b in 0..a { @groups[a].name != @groups[b].name }
+pub spec fn Plan.has_distinct_names(self) -> Bool {
+  (every a in 0..@groups.size, b in 0..a { @groups[a].name != @groups[b].name })
+    and every a in 0..@categories.size, b in 0..a { @categories[a] != @categories[b] }
 }
 
 fn check_lists(plan: Plan) fails PlanError {
-  claim if succeeds { plan.has_distinct_groups() }
+  claim if succeeds { plan.has_distinct_names() }
 
   if plan.groups.size < 2 { fail :too_few_groups }
   if plan.block_sizes.is_empty() { fail :no_block_sizes }

@@ -52,7 +52,7 @@ proof fn order_carries_over(run: [Trace], dealer: Dealer, plan: Plan) {
 
 proof fn ratio_carries_over(run: [Trace], dealer: Dealer, plan: Plan) {
   require shows_places(run, dealer.places, plan)
-  require dealer.design.follows(plan), plan.has_distinct_groups()
+  require dealer.design.follows(plan), plan.has_distinct_names()
   claim has_exact_ratio(run, plan)
 
   prove every at in 0..run.size, group in 0..plan.groups.size {
@@ -77,7 +77,7 @@ proof fn ratio_carries_over(run: [Trace], dealer: Dealer, plan: Plan) {
 
 // No two groups have the same name, so counting by name is counting by index.
 proof fn names_count_as_indexes(run: [Trace], places: [Place], plan: Plan, block: Int, group: Int) {
-  require shows_places(run, places, plan), plan.has_distinct_groups(), 0 <= group < plan.groups.size
+  require shows_places(run, places, plan), plan.has_distinct_names(), 0 <= group < plan.groups.size
   claim run.count(each => each.block == block and each.group == plan.groups[group].name)
     == in_block(places, block, group)
 
@@ -95,12 +95,68 @@ proof fn share_is_declared(design: Design, plan: Plan, group: Int, count: Int, s
   totals_scale(plan.groups, design.weights, design.weights[0], plan.groups[0].weight)
 }
 
-proof fn totals_scale(groups: [Group], weights: [Positive], a: Int, b: Int) {
+proof fn totals_scale(groups: [Group], weights: [Int], a: Int, b: Int) {
   require groups.size == weights.size
   require every at, group in groups { group.weight * a == b * weights[at] }
   claim groups.sum(group => group.weight) * a == b * weights.sum()
 
   if groups.size > 0 {
     totals_scale(groups[..groups.size - 1], weights[..groups.size - 1], a, b)
+  }
+}
+
+// When one more subject leaves, only the counts for its own category and group go up.
+proof fn one_more_leaves(trial: Trial, subject: Text, after: Set<Text>) {
+  require trial.entries.has(subject), not trial.withdrawn.has(subject)
+  require every other: Text {
+    after.has(other) == (other == subject or trial.withdrawn.has(other))
+  }
+
+  spec entries = trial.entries.values()
+  spec leaver = trial.entries[subject]
+  claim every category: Text, group: Int {
+    withdrawn_from(entries, after, category, group)
+      == withdrawn_from(entries, trial.withdrawn, category, group)
+        + Int(category == leaver.assignment.category and group == leaver.place.group)
+  }
+
+  claim every group: Int {
+    withdrawn_in_all(entries, after, group)
+      == withdrawn_in_all(entries, trial.withdrawn, group) + Int(group == leaver.place.group)
+  }
+
+  at = leaver.assignment.number - 1
+  prove entries[at] == leaver
+  prove every other, entry in entries { other == at or entry.assignment.subject != subject }
+}
+
+spec fn assigned_among(entries: [Entry], categories: [Text], group: Int) -> Int {
+  entries.count(entry => entry.place.group == group and categories.has(entry.assignment.category))
+}
+
+// No category is listed twice, so adding up the categories counts nobody twice.
+proof fn one_more_category(entries: [Entry], categories: [Text], at: Int) {
+  require 0 <= at < categories.size, not categories[..at].has(categories[at])
+  claim every group: Int {
+    assigned_among(entries, categories[..at + 1], group)
+      == assigned_among(entries, categories[..at], group)
+        + places_in(entries, categories[at]).count(place => place.group == group)
+  }
+}
+
+proof fn categories_cover_everyone(trial: Trial) {
+  spec entries = trial.entries.values()
+  spec categories = trial.plan.categories
+  claim every group: Int {
+    assigned_among(entries, categories[..categories.size], group)
+      == entries.count(entry => entry.place.group == group)
+  } by {
+    prove every entry in entries { categories.has(entry.assignment.category) }
+    prove categories[..categories.size] == categories
+    count_same(
+      entries,
+      entry => entry.place.group == group and categories.has(entry.assignment.category),
+      entry => entry.place.group == group,
+    )
   }
 }
