@@ -114,6 +114,7 @@ spec fn total_for(counts: [MapEntry<(Text, Int), Int>], group: Int) -> Int {
 // for one trial only, and keep it from anyone who enrolls subjects.
 pub fn Trial.new(take plan: Plan, secret: [u8]) -> Trial fails PlanError | ShortSeed {
   claim if succeeds { result.plan == old plan and result.entries.size == 0 }
+  claim if succeeds { result.seed.is_from(secret) }
 
   design = Design(plan)
   var dealers = Map<Text, Dealer>()
@@ -158,7 +159,7 @@ pub fn Trial.assign(edit self, subject: Str, category: Str) -> Assignment fails 
 
   claim if succeeds { @find(subject) == result } else { identical(self, old self) }
   claim every other: Text { other == subject or @find(other) == (old self).find(other) }
-  claim @plan == old @plan and identical(@withdrawn, old @withdrawn)
+  claim identical((@plan, @seed, @withdrawn), old (@plan, @seed, @withdrawn))
 
   if @find(subject) is some(original) { return original }
   if subject.is_blank() { fail :blank_subject }

@@ -21,9 +21,15 @@ pub type Choice = size | place
 pub type Seed { secret: List<u8> } where secret.size >= min_seed_size
 
 pub fn Seed.new(secret: [u8]) -> Seed fails ShortSeed {
+  claim fails == (secret.size < 16)
+  claim if succeeds { result.is_from(secret) }
+
   if secret.size < min_seed_size { fail ShortSeed {} }
   Seed { secret }
 }
+
+// Whether this seed is all of this secret.
+pub spec fn Seed.is_from(self, secret: [u8]) -> Bool { @secret == secret }
 
 // Draws a number below limit, for the category's block or place that has this number.
 //
@@ -32,19 +38,47 @@ pub fn Seed.new(secret: [u8]) -> Seed fails ShortSeed {
 pub fn Seed.draw(self, choice: Choice, number: Int, category: Str, limit: Int) -> Int {
   require limit >= 1
   claim 0 <= result < limit
+  claim result
+    == big_endian(sha256.hmac_bytes(@secret, "{choice.name}:{number}:{category}")) % limit
 
-  digest = sha256.hmac_bytes(@secret, "{choice.name}:{number}:{category}")
+  remainder_of(sha256.hmac_bytes(@secret, "{choice.name}:{number}:{category}"), limit)
+}
+
+fn remainder_of(digest: [u8; 32], limit: Int) -> Int {
+  require limit >= 1
+  claim result == big_endian(digest) % limit
+
   var remainder = 0
-  for at in 0..32 by 4 {
-    remainder = Int(((i128(remainder) << 32) + digest.load_be32(at)) % limit)
+  for word in 0..8 {
+    invariant remainder == big_endian(digest[..4 * word]) % limit
+
+    proof one_more_word(digest, 4 * word, limit)
+    remainder = Int(((i128(remainder) << 32) + digest.load_be32(4 * word)) % limit)
   }
 
   remainder
 }
 
+proof fn one_more_word(bytes: [u8], at: Int, limit: Int) {
+  require 0 <= at, at + 4 <= bytes.size, limit >= 1
+  claim big_endian(bytes[..at + 4]) % limit
+    == (big_endian(bytes[..at]) % limit * (1 << 32) + bytes.load_be32(at)) % limit
+
+  prove big_endian(bytes[..at + 4])
+      == big_endian(bytes[..at]) * (1 << 32) + bytes.load_be32(at) by {
+    unfold big_endian(bytes[..at + 4]) 4
+  }
+}
+
 // Returns a code for a text, which only someone with the secret could have made.
-pub fn Seed.seal(self, text: Str) -> Text { codec.hex(sha256.hmac_bytes(@secret, "seal:{text}")) }
+pub fn Seed.seal(self, text: Str) -> Text {
+  claim codec.from_hex(result) is some(code) and code == sha256.hmac_bytes(@secret, "seal:{text}")
+
+  codec.hex(sha256.hmac_bytes(@secret, "seal:{text}"))
+}
 
 pub fn Seed.is_seal_of(self, seal: Str, text: Str) -> Bool {
+  claim result == (seal == @seal(text))
+
   sha256.constant_time_eq(seal, @seal(text))
 }
