@@ -68,6 +68,9 @@ pub type Trial {
     places_in(@entries.values(), category) == dealer.places
   }
 
+  // Every place can be worked out again from the plan and the seed.
+  claim every _, dealer in @dealers { dealer.is_drawn_from(@seed) }
+
   // Each subject was told the group that its place is for.
   claim every subject, entry in @entries {
     entry.assignment.subject == subject

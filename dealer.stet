@@ -3,6 +3,8 @@
 // A block is shuffled as it's dealt: each place is drawn from those that are left, like a ball from
 // an urn. That makes every order equally likely, and no future assignment is ever stored.
 
+part proofs/dealer
+
 import ./design { Design }
 import ./imbalance { is_within, near_shares_are_within }
 import ./seed { Seed }
@@ -93,6 +95,42 @@ pub spec fn comes_next(before: Place, after: Place) -> Bool {
   }
 }
 
+// Whether every place so far is the one that this seed gives.
+pub spec fn Dealer.is_drawn_from(self, seed: Seed) -> Bool {
+  are_drawn(@places, @design, @category, seed)
+}
+
+spec fn are_drawn(places: [Place], design: Design, category: Text, seed: Seed) -> Bool {
+  opaque
+  every at, place in places { is_drawn(place, places[..at], design, category, seed) }
+}
+
+// Whether a place is the one that README.md's recipe gives, after these earlier ones.
+spec fn is_drawn(
+  place: Place,
+  earlier: [Place],
+  design: Design,
+  category: Text,
+  seed: Seed,
+) -> Bool {
+  opaque
+  sizes = design.block_sizes
+  left = left_in(place.block, place.block_size, earlier, design)
+  ticket = seed.drawn(:place, earlier.size + 1, category, left.sum())
+  sizes.get(seed.drawn(:size, place.block, category, sizes.size)) is some(size)
+    and place.block_size == size
+    and 0 <= place.group < left.size
+    and left[..place.group].sum() <= ticket < left[..place.group].sum() + left[place.group]
+}
+
+// Each group's share of a block, less the places that it has had there.
+spec fn left_in(block: Int, size: Int, places: [Place], design: Design) -> [Int] {
+  range_list(0, design.weights.size).map(
+    group => size / design.round_size * (design.weights.get(group) else 0)
+      - in_block(places, block, group)
+  )
+}
+
 pub fn Dealer.new(take design: Design, take category: Text) -> Dealer {
   claim result.design == old design and result.category == old category and result.places.size == 0
 
@@ -108,6 +146,7 @@ pub fn Dealer.groups(self) -> List<Int> { @places.map(place => place.group) }
 pub fn Dealer.deal(edit self, seed: Seed) -> Place {
   claim @places == old @places + [result]
   claim @design == old @design and @category == old @category
+  claim if (old self).is_drawn_from(seed) { @is_drawn_from(seed) }
 
   if @block.dealt == @block.size {
     number = @block.number + 1
@@ -116,6 +155,7 @@ pub fn Dealer.deal(edit self, seed: Seed) -> Place {
     @rounds += size / @design.round_size
   }
 
+  spec open = @block
   ticket = seed.draw(:place, @places.size + 1, @category, @block.size - @block.dealt)
   group = holder_of(ticket, @block.left)
   @block.left[group] -= 1
@@ -137,6 +177,8 @@ pub fn Dealer.deal(edit self, seed: Seed) -> Place {
 
   prove if @block.dealt == @block.size {
     every left in @block.left { left == 0 }
+  } by {
+    none_left(@block.left)
   }
 
   prove if @block.dealt == @block.size {
@@ -145,6 +187,7 @@ pub fn Dealer.deal(edit self, seed: Seed) -> Place {
     }
   }
 
+  proof one_more_draw(old self, open, place, seed)
   proof near_shares_are_within(@design.most_rounds(), @rounds, @counts, @design.weights)
   place
 }

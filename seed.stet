@@ -38,10 +38,17 @@ pub spec fn Seed.is_from(self, secret: [u8]) -> Bool { @secret == secret }
 pub fn Seed.draw(self, choice: Choice, number: Int, category: Str, limit: Int) -> Int {
   require limit >= 1
   claim 0 <= result < limit
-  claim result
-    == big_endian(sha256.hmac_bytes(@secret, "{choice.name}:{number}:{category}")) % limit
+  claim result == @drawn(choice, number, category, limit)
 
   remainder_of(sha256.hmac_bytes(@secret, "{choice.name}:{number}:{category}"), limit)
+}
+
+// A draw, as README.md defines it.
+pub spec fn Seed.drawn(self, choice: Choice, number: Int, category: [u8], limit: Int) -> Int {
+  opaque
+  kind = if choice == :size { "size:" } else { "place:" }
+  message = kind.bytes + signed_decimal(number) + ":".bytes + category
+  big_endian(sha256.hmac_of(@secret, message)) % max(limit, 1)
 }
 
 fn remainder_of(digest: [u8; 32], limit: Int) -> Int {
@@ -52,22 +59,10 @@ fn remainder_of(digest: [u8; 32], limit: Int) -> Int {
   for word in 0..8 {
     invariant remainder == big_endian(digest[..4 * word]) % limit
 
-    proof one_more_word(digest, 4 * word, limit)
     remainder = Int(((i128(remainder) << 32) + digest.load_be32(4 * word)) % limit)
   }
 
   remainder
-}
-
-proof fn one_more_word(bytes: [u8], at: Int, limit: Int) {
-  require 0 <= at, at + 4 <= bytes.size, limit >= 1
-  claim big_endian(bytes[..at + 4]) % limit
-    == (big_endian(bytes[..at]) % limit * (1 << 32) + bytes.load_be32(at)) % limit
-
-  prove big_endian(bytes[..at + 4])
-      == big_endian(bytes[..at]) * (1 << 32) + bytes.load_be32(at) by {
-    unfold big_endian(bytes[..at + 4]) 4
-  }
 }
 
 // Returns a code for a text, which only someone with the secret could have made.

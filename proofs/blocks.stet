@@ -126,7 +126,6 @@ proof fn one_more_leaves(trial: Trial, subject: Text, after: Set<Text>) {
   }
 
   at = leaver.assignment.number - 1
-  prove entries[at] == leaver
   prove every other, entry in entries { other == at or entry.assignment.subject != subject }
 }
 
@@ -150,13 +149,5 @@ proof fn categories_cover_everyone(trial: Trial) {
   claim every group: Int {
     assigned_among(entries, categories[..categories.size], group)
       == entries.count(entry => entry.place.group == group)
-  } by {
-    prove every entry in entries { categories.has(entry.assignment.category) }
-    prove categories[..categories.size] == categories
-    count_same(
-      entries,
-      entry => entry.place.group == group and categories.has(entry.assignment.category),
-      entry => entry.place.group == group,
-    )
   }
 }
