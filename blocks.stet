@@ -162,6 +162,8 @@ pub fn Trial.assign(edit self, subject: Str, category: Str) -> Assignment fails 
 
   claim if succeeds { @find(subject) == result } else { identical(self, old self) }
   claim every other: Text { other == subject or @find(other) == (old self).find(other) }
+  claim (old @entries).values().is_prefix_of(@entries.values())
+  claim @entries.size == old @entries.size + Int(succeeds and not (old @entries).has(subject))
   claim identical((@plan, @seed, @withdrawn), old (@plan, @seed, @withdrawn))
 
   if @find(subject) is some(original) { return original }
@@ -355,14 +357,28 @@ pub fn Trial.overall_guessability(self) -> Guessability {
 
 // Returns the plan and every trace as JSON, for `restore`. The secret isn't in it, but the blocks
 // are, so keep it from anyone who enrolls subjects.
-pub fn Trial.save(self) -> Text { record.write(@plan, @traces(), @seed) }
+pub fn Trial.save(self) -> Text {
+  claim record.read(result, @seed).plan == @plan and record.read(result, @seed).traces == @traces()
+
+  record.write(@plan, @traces(), @seed)
+}
 
 // Brings back a saved trial, which then goes on as if it had never stopped. Every assignment is
 // dealt again and compared with the record, so this is also how to audit one.
 pub fn Trial.restore(saved: [u8], secret: [u8]) -> Trial fails RestoreError | ShortSeed {
+  claim if succeeds {
+    result.seed.is_from(secret) and result.is_as_recorded(record.read(saved, Seed(secret)))
+  }
+
   found = record.read(saved, Seed(secret))
+  spec recorded = found
   var trial = Trial(found.plan, secret) catch PlanError(e) { fail RestoreError.unreadable("{e}") }
   for at, expected in found.traces {
+    invariant trial.plan == recorded.plan
+      and trial.seed.is_from(secret)
+      and trial.entries.size == at
+    invariant trial.has_traces(recorded.traces[..at])
+
     differs = RestoreError.replay_differs(at + 1)
     {
       _ = trial.assign(expected.subject, expected.category)
@@ -375,4 +391,15 @@ pub fn Trial.restore(saved: [u8], secret: [u8]) -> Trial fails RestoreError | Sh
   }
 
   trial
+}
+
+spec fn Trial.is_as_recorded(self, found: record.Record) -> Bool {
+  @plan == found.plan and @has_traces(found.traces)
+}
+
+spec fn Trial.has_traces(self, traces: [Trace]) -> Bool {
+  traces.size == @entries.size and every at, entry in @entries.values() {
+    is_trace_of(traces[at], entry)
+      and traces[at].has_withdrawn == @withdrawn.has(entry.assignment.subject)
+  }
 }

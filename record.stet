@@ -34,6 +34,12 @@ RestoreError is Shown {
 }
 
 pub fn write(take plan: Plan, take traces: List<Trace>, seed: Seed) -> Text {
+  claim json.spells(result, Record {
+    plan: old plan,
+    traces: old traces,
+    seal: seed.seal(sealed_text(old plan, old traces)),
+  })
+
   seal = seed.seal(sealed_text(plan, traces))
   json.encode(Record { plan, traces, seal })
 }
@@ -41,12 +47,19 @@ pub fn write(take plan: Plan, take traces: List<Trace>, seed: Seed) -> Text {
 // Reads a record, and checks that it's just what was written with this seed. A replay alone
 // wouldn't notice two subjects being swapped, or a wrong seed that agrees on the first few groups.
 pub fn read(saved: [u8], seed: Seed) -> Record fails RestoreError {
-  record = json.decode_strict<Record>(saved) catch e { fail :unreadable("{e}") }
-  if not seed.is_seal_of(record.seal, sealed_text(record.plan, record.traces)) {
-    fail :seal_mismatch
+  claim if succeeds {
+    json.decode_strict<Record>(saved) == result and result.is_sealed_by(seed)
   }
 
+  record = json.decode_strict<Record>(saved) catch e { fail :unreadable("{e}") }
+  if not record.is_sealed_by(seed) { fail :seal_mismatch }
   record
+}
+
+pub fn Record.is_sealed_by(self, seed: Seed) -> Bool {
+  claim result == (@seal == seed.seal(sealed_text(@plan, @traces)))
+
+  seed.is_seal_of(@seal, sealed_text(@plan, @traces))
 }
 
 // Spells out all that a record says. It isn't the JSON, which may be reformatted without harm.

@@ -89,3 +89,51 @@ test "even the seed's holder can't seal an assignment that wasn't dealt" {
   forged = record.write(trial.plan, traces, Seed(secret()))
   expect Trial.restore(forged, secret()) fails :replay_differs(2)
 }
+
+// Nine subjects in ten go to the first of three categories, and every seventh withdraws.
+fn trial_of(subjects: Int) -> Trial {
+  var trial = Trial.new(plan_of([1, 1, 2], [4, 8, 12], ["north", "south", "east"]), secret())
+  for number in 1..=subjects {
+    _ = trial.assign("P{number}", if number % 10 == 0 { "south" } else { "north" })
+    if number % 7 == 0 { trial.withdraw("P{number}") }
+  }
+
+  trial
+}
+
+// Most of these would pass a replay, so only the seal can refuse them.
+test "a long record is refused if it's altered anywhere" {
+  subjects = each(3, 50, 1200)
+  text = trial_of(subjects).save()
+  var altered = json.decode<record.Record>(text)
+  expect Trial.restore(json.encode(altered), secret()).save() == text
+
+  at = each(0, subjects / 2, subjects - 1)
+  match each(0..8) {
+    0 => altered.traces[at].subject = "someone else"
+    1 => altered.traces[at].has_withdrawn = not altered.traces[at].has_withdrawn
+    2 => altered.traces[at].group = "D"
+    3 => altered.traces.truncate(at)
+    4 => altered.plan.categories[2] = "west"
+    5 => altered.plan.categories.push("west")
+    6 => for edit group in altered.plan.groups { group.weight *= 2 }
+    else => altered.seal.truncate(at % 64)
+  }
+
+  expect Trial.restore(json.encode(altered), secret()) fails :seal_mismatch
+}
+
+test "a long record's replay is checked to its end" {
+  trial = trial_of(1200)
+  var traces = trial.traces()
+  traces[1199].block += 1
+  forged = record.write(trial.plan, traces, Seed(secret()))
+  expect Trial.restore(forged, secret()) fails :replay_differs(1200)
+}
+
+test "a sealed record with an unsound plan is refused" {
+  forged = record.write(plan_of([2, 1], [4]), [], Seed(secret()))
+  expect Trial.restore(forged, secret()) fails :unreadable(
+    "a block of 4 can't hold the exact ratio"
+  )
+}
