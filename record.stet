@@ -1,7 +1,9 @@
 // The record of a trial, as an auditor sees it and as it's saved.
 
+part proofs/record
+
 import json { Json }
-import ./design { Plan }
+import ./design { Group, Plan }
 import ./seed { Seed }
 
 // An assignment, and where it came from. Blocks are numbered from 1 in each category, and positions
@@ -65,11 +67,33 @@ pub fn Record.is_sealed_by(self, seed: Seed) -> Bool {
 // Spells out all that a record says. It isn't the JSON, which may be reformatted without harm.
 // Each name follows its length, so no two records have the same text.
 fn sealed_text(plan: Plan, traces: [Trace]) -> Text {
+  claim result == spelled(plan, traces)
+
   var text = ""
-  for group in plan.groups { text.add("group {with_length(group.name)} {group.weight}\n") }
-  for size in plan.block_sizes { text.add("size {size}\n") }
-  for category in plan.categories { text.add("category {with_length(category)}\n") }
-  for each in traces {
+  for at, group in plan.groups {
+    invariant text == plan.groups[..at].flat_map(group_line)
+
+    text.add("group {with_length(group.name)} {group.weight}\n")
+  }
+
+  spec groups = text
+  for at, size in plan.block_sizes {
+    invariant text == groups + plan.block_sizes[..at].flat_map(size_line)
+
+    text.add("size {size}\n")
+  }
+
+  spec sizes = text
+  for at, category in plan.categories {
+    invariant text == sizes + plan.categories[..at].flat_map(category_line)
+
+    text.add("category {with_length(category)}\n")
+  }
+
+  spec categories = text
+  for at, each in traces {
+    invariant text == categories + traces[..at].flat_map(trace_line)
+
     text.add("subject {each.number} {with_length(each.subject)} {with_length(each.category)} ")
     text.add("{with_length(each.group)} {each.block} {each.block_size} {each.position} ")
     text.add("{each.has_withdrawn}\n")
@@ -78,4 +102,17 @@ fn sealed_text(plan: Plan, traces: [Trace]) -> Text {
   text
 }
 
-fn with_length(name: Str) -> Text { "{name.size}:{name}" }
+fn with_length(name: Str) -> Text {
+  claim result == named(name)
+
+  "{name.size}:{name}"
+}
+
+// No two records have the same sealed text, so a seal covers every part of its record.
+pub proof fn seal_covers_everything(one: Record, other: Record) {
+  claim if sealed_text(one.plan, one.traces) == sealed_text(other.plan, other.traces) {
+    one.plan == other.plan and one.traces == other.traces
+  } by {
+    spellings_differ(one, other)
+  }
+}
