@@ -67,6 +67,7 @@ pub type Trial {
   claim every category, dealer in @dealers {
     places_in(@entries.values(), category) == dealer.places
   }
+  claim @dealers.values().sum(dealer => dealer.places.size) == @entries.size
 
   // Every place can be worked out again from the plan and the seed.
   claim every _, dealer in @dealers { dealer.is_drawn_from(@seed) }
@@ -346,13 +347,22 @@ fn totals_by_group(counts: Map<(Text, Int), Int>, groups: Size) -> List<Int> {
 // Reports how often a watcher who knew the plan, and saw each of a category's assignments as it was
 // made, could have guessed the next. It replays them all, so it takes time in proportion.
 pub fn Trial.guessability(self, category: Str) -> Guessability fails Refusal {
+  claim fails == not @plan.categories.has(category)
+  claim if succeeds {
+    result.assignments == places_in(@entries.values(), category).size
+  }
+
   dealer = @dealers.get(category) else fail :unknown_category(category)
   watcher.score(@design, [dealer.groups()])
 }
 
 // Reports the same for all categories together, for a watcher who knows each arrival's category.
 pub fn Trial.overall_guessability(self) -> Guessability {
-  watcher.score(@design, @dealers.map((_, dealer) => dealer.groups()))
+  claim result.assignments == @entries.size
+
+  histories = @dealers.map((_, dealer) => dealer.groups())
+  proof sum_same_lengths(histories, @dealers.values())
+  watcher.score(@design, histories)
 }
 
 // Returns the plan and every trace as JSON, for `restore`. The secret isn't in it, but the blocks

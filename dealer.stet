@@ -140,7 +140,11 @@ pub fn Dealer.new(take design: Design, take category: Text) -> Dealer {
 }
 
 // Returns the group of each place so far.
-pub fn Dealer.groups(self) -> List<Int> { @places.map(place => place.group) }
+pub fn Dealer.groups(self) -> List<Int> {
+  claim result.size == @places.size and every at, place in @places { result[at] == place.group }
+
+  @places.map(place => place.group)
+}
 
 // Deals the next place, from a new block if the latest one is finished.
 pub fn Dealer.deal(edit self, seed: Seed) -> Place {

@@ -36,11 +36,24 @@ type Watcher {
 
 // Scores a watcher on each history, which is the groups that one category was dealt, in order.
 pub fn score(design: Design, histories: [List<Int>]) -> Guessability {
+  claim result.assignments == histories.sum(history => history.size)
+  claim 0 <= result.certain <= result.assignments
+  claim any weight in design.weights {
+    identical(result.blind_rate, F64(weight) / F64(design.round_size))
+      and every other in design.weights { other <= weight }
+  }
+
   heaviest = design.weights.max() else panic("a design has groups")
   var assignments = 0, guessed = 0.0, certain = 0
-  for history in histories {
+  for done, history in histories {
+    invariant assignments == histories[..done].sum(each => each.size)
+      and 0 <= certain <= assignments
+
     var watcher = Watcher(design)
-    for group in history {
+    for at, group in history {
+      invariant assignments == histories[..done].sum(each => each.size) + at
+        and 0 <= certain <= assignments
+
       chances = watcher.chances()
       assignments += 1
       guessed += credit(chances, group)

@@ -42,6 +42,22 @@ test "with no assignments there's no rate" {
   expect result.rate() is none and result.blind_rate == 0.75
 }
 
+test "guessing blind backs the heaviest group, wherever it's listed" {
+  var weights: List<Int> = [1, 1, 1, 1, 1]
+  weights[each(0..5)] = 4
+  expect score(Design(plan_of(weights, [8])), []).blind_rate == 0.5
+  expect score(Design(plan_of([1, 1, 2], [4])), []).blind_rate == 0.5
+}
+
+// The first group's chance is higher by 1 in 2 * weight + 1, which at the least is 1.25e-12.
+test "a group that's only just likelier isn't tied" {
+  weight = each(1, 1000, 1_000_000, 400_000_000_000)
+  design = Design(plan_of([weight + 1, weight], [2 * weight + 1]))
+  expect score(design, [[0]]).guessed == 1.0 and score(design, [[1]]).guessed == 0.0
+}
+
+test "rounding doesn't break a tie" { expect credit([0.1 + 0.2, 0.3, 0.2, 0.2], each(0, 1)) == 0.5 }
+
 test "the largest blocks don't overflow" {
   design = Design(plan_of([1, 1], [2, Int.max_value() - 1]))
   expect score(design, [dealt(design, 40, each(0..4))]).rate() is some(rate) and 0.0 < rate < 1.0

@@ -151,3 +151,9 @@ proof fn categories_cover_everyone(trial: Trial) {
       == entries.count(entry => entry.place.group == group)
   }
 }
+
+proof fn sum_same_lengths(histories: [List<Int>], dealers: [Dealer]) {
+  require histories.size == dealers.size
+  require every at, dealer in dealers { histories[at].size == dealer.places.size }
+  claim histories.sum(history => history.size) == dealers.sum(dealer => dealer.places.size)
+}
