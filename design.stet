@@ -1,5 +1,7 @@
 // What the experimenter declares, and the checks that it has to pass before anyone is assigned.
 
+part proofs/design
+
 // A group's weight is its part of the ratio, so 2:1 is a group of weight 2 and one of weight 1.
 pub data Group { name: Text, weight: Int = 1 }
 
@@ -49,7 +51,7 @@ pub type Design {
   pub readonly block_sizes: List<Positive>,
 }
   claim @weights.size >= 2 and @block_sizes.size >= 1
-  claim @round_size == @weights.sum()
+  claim @round_size == @weights.sum() and is_in_lowest_terms(@weights)
   claim every size in @block_sizes { size % @round_size == 0 }
 
 pub fn Design.new(plan: Plan) -> Design fails PlanError {
@@ -131,8 +133,33 @@ fn lowest_terms(weights: [Int]) -> List<Positive> {
   require weights.size >= 1, every weight in weights { weight >= 1 }
   claim result.size == weights.size
   claim every at, weight in weights { weight * result[0] == weights[0] * result[at] }
+  claim is_in_lowest_terms(result)
+
+  divisor = common_divisor(weights)
+  reduced: List<Positive> = weights.map(weight => weight / divisor)
+  proof nothing_more_divides(weights, reduced, divisor)
+  reduced
+}
+
+fn common_divisor(weights: [Int]) -> Int {
+  require weights.size >= 1, every weight in weights { weight >= 1 }
+  claim result >= 1 and divides_all(result, weights)
+  claim every other: Int {
+    if other >= 1 and divides_all(other, weights) { result % other == 0 }
+  }
 
   var divisor = weights[0]
   for weight in weights { divisor = divisor.gcd(weight) }
-  weights.map(weight => weight / divisor)
+
+  divisor
+}
+
+spec fn divides_all(divisor: Int, weights: [Int]) -> Bool {
+  divisor >= 1 and every weight in weights { weight % divisor == 0 }
+}
+
+spec fn is_in_lowest_terms(weights: [Int]) -> Bool {
+  every divisor: Int {
+    if divisor >= 2 { not divides_all(divisor, weights) }
+  }
 }

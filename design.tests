@@ -48,3 +48,31 @@ test "a block size is accepted exactly when every group's share of it is whole" 
     }
   }
 }
+
+test "a long plan is checked to its end" {
+  var plan = plan_of(List.filled(20, 6), List.filled_by(300, at => 20 * (at + 1)))
+  plan.categories = List.filled_by(2000, site => "site {site}")
+  expect Design(plan).weights == List.filled(20, 1)
+  match each(0..5) {
+    0 => {
+      plan.categories.push("site 0")
+      expect Design(plan) fails :repeated_category("site 0")
+    }
+    1 => {
+      plan.categories.push("\t")
+      expect Design(plan) fails :blank_name
+    }
+    2 => {
+      plan.block_sizes.push(20)
+      expect Design(plan) fails :repeated_block_size(20)
+    }
+    3 => {
+      plan.block_sizes.push(30)
+      expect Design(plan) fails :block_size_misfits_ratio(30)
+    }
+    else => {
+      plan.groups[19].weight = 0
+      expect Design(plan) fails :weight_not_positive("T")
+    }
+  }
+}
