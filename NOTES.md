@@ -5,6 +5,8 @@
 - **Do those who withdrew count toward it?** Yes. Their places aren't reopened, so no bound could hold otherwise. The balance of those who remain is reported beside it, with no bound.
 - **What does the watcher know?** The plan, and every earlier assignment with its category, but not the seed or where blocks end. The watcher makes the best guess that this allows.
 - **What if a subject is asked about again under another category?** The original assignment is returned, even if the new category is unknown or the subject has withdrawn. It names the original category, so a caller can notice.
+- **Is a secret with zero bytes added at its end another secret?** Not up to 64 bytes, since HMAC pads its key with zeros. HMAC also replaces a longer key with its SHA-256. Such secrets deal the same trial and restore each other's records. Telling them apart would change the draws of saved trials.
+- **Does leaving `"weight":1` out of a saved record count as reformatting it?** Yes. A weight is 1 by default, so the record still gives the same plan.
 
 ## Rules that must always hold
 1. Every finished block has the groups in exactly my ratio, and has one of the sizes that I allowed.
@@ -20,3 +22,4 @@
 - Names and subjects are compared byte for byte, so "s1", "S1" and "S1 " are three subjects. A blank subject is refused.
 - Withdrawing twice is the same as withdrawing once. Withdrawing a subject who was never assigned is refused.
 - A saved record may be reformatted as JSON, but any other change to it is refused. So a plan can't be changed once its trial has started.
+- The watcher counts two groups as tied if their chances are within 1e-12, so that rounding doesn't decide a guess.

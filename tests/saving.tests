@@ -137,3 +137,14 @@ test "a sealed record with an unsound plan is refused" {
     "a block of 4 can't hold the exact ratio"
   )
 }
+
+// HMAC pads a short key with zeros, so this secret deals the very same trial (NOTES.md).
+test "a zero byte added to the secret makes no difference, but any other byte does" {
+  expect Trial.restore(saved, concat([secret(), [u8(0)]])).save() == saved
+  expect Trial.restore(saved, concat([secret(), [u8(each(1..256))]])) fails :seal_mismatch
+}
+
+test "a weight may only be left out of a record if it's 1, which is the default" {
+  expect Trial.restore(saved.replace(`,"weight":1`, ""), secret()).save() == saved
+  expect Trial.restore(saved.replace(`,"weight":2`, ""), secret()) fails :seal_mismatch
+}
