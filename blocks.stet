@@ -136,7 +136,14 @@ pub fn Trial.new(take plan: Plan, secret: [u8]) -> Trial fails PlanError | Short
 }
 
 // Returns the subject's assignment, or none if it has none yet.
-pub fn Trial.find(self, subject: Str) -> Assignment? { @entries.get(subject)?.assignment }
+pub fn Trial.find(self, subject: Str) -> Assignment? {
+  claim (result is not none) == @entries.has(subject)
+  claim if result is some(told) {
+    told.subject == subject and told == @entries[subject].assignment
+  }
+
+  @entries.get(subject)?.assignment
+}
 
 // Returns every assignment, in order of arrival.
 pub fn Trial.assignments(self) -> List<Assignment> {
@@ -203,7 +210,12 @@ pub fn Trial.withdraw(edit self, subject: Str) fails Refusal {
   }
 }
 
-pub fn Trial.has_withdrawn(self, subject: Str) -> Bool { @withdrawn.has(subject) }
+pub fn Trial.has_withdrawn(self, subject: Str) -> Bool {
+  claim result == @withdrawn.has(subject)
+  claim if result { @find(subject) is not none }
+
+  @withdrawn.has(subject)
+}
 
 pub spec fn Trial.same_but_for_withdrawals(self, other: Trial) -> Bool {
   identical((@plan, @seed, @design), (other.plan, other.seed, other.design))
