@@ -53,17 +53,25 @@ Let `draw(kind, n, limit)` be the HMAC-SHA-256 of the text `kind:n:category` und
 - For place n, line up what's left of its block, group by group in the plan's order, and take the one at index `draw("place", n, number left)`.
 
 ## What's proved
-These hold for every plan, secret and order of calls.
-- Every finished block has the plan's exact ratio. A block has one of the plan's sizes, and is finished before its category starts another. Each place goes to one subject, who is told that place's group.
-- No category's imbalance ever passes the bound that `balance` states. The assigned counts and the imbalance that it reports are those of the category's assignments.
-- Asking about a subject again returns the original assignment and changes nothing. Assigning one subject changes no other's assignment. A new subject is refused only if it's blank or its category is unknown, and a refusal changes nothing.
-- A withdrawal changes no assignment and reopens no place, and later arrivals get the groups that they would have had anyway (proved.stet).
+These hold for every plan, secret and order of calls, however long the trial.
+- **Blocks.** In `traces()`, every finished block has the plan's exact ratio. A block has one of the plan's sizes, and is finished before its category starts another, with no position skipped or repeated (audit.stet).
+- **The record.** `assignments()` and `traces()` list every subject once, in order of arrival. They, `find` and `trace_of` all give the group that the subject was told, and a trace gives the place that it was dealt and whether it has withdrawn.
+- **The draws.** Every block's size and every place's group is the one that the recipe above gives, with the whole secret as the key. A secret under 16 bytes is refused.
+- **Balance.** No category's imbalance ever passes the bound that `balance` states, nor the whole trial's that of `overall_balance`. In both reports, the assigned and remaining counts are those of the subjects, and both imbalances are those of the counts, with the ratio in lowest terms.
+- **Asking again** about a subject returns the original assignment and changes nothing. Assigning one subject changes no other's assignment. A new subject is refused only if it's blank or its category is unknown, and a refusal changes nothing.
+- **A withdrawal** changes no assignment and reopens no place, and later arrivals get the groups that they would have had anyway (proved.stet).
+- **Saving.** A saved record has the plan, every trace and a valid seal. A record is only restored if its seal is right for the secret, and the trial then has just that plan and those traces. Any change to the plan or to a trace changes the text that's sealed.
+- **Guessability.** Each report counts all the assignments of its category, or of the trial, and `blind_rate` is the heaviest group's share.
+
+## Where the proofs stop
+- That draws can't be predicted, that another secret gives other draws, and that a seal can't be forged all rest on HMAC-SHA-256, and on your keeping the secret. NOTES.md says which secrets HMAC treats as the same. Stet's docs call its implementation experimental and unreviewed.
+- The proofs are about calls that return. They don't rule out a panic, such as from running out of memory. Indexes and arithmetic that aren't proved safe are checked at run time.
+- What's proved of a restore holds because it checks the seal and every assignment on each call. Nothing can tell it that a record isn't the latest.
 
 ## What's only tested
-- Which plans are refused, that the ratio is in lowest terms, and that the bounds can really be reached.
-- That sizes and orders are equally likely, and that draws match a separate implementation. That they can't be predicted rests on HMAC-SHA-256, and on your keeping the secret.
-- The watcher, against a slow version that tries every way of cutting a history into blocks.
-- The overall balance and the counts of those who remain, against a plain list.
-- Listing assignments and traces, saving and restoring. Each restore checks the record's seal and every assignment as it runs.
+- That a sound plan is accepted, which error an unsound one gets, and that the bounds can really be reached.
+- That sizes and orders are equally likely, that changing any one byte of the secret changes the draws, and that draws and seals match Python's.
+- The watcher's `guessed`, `certain` and `rate()`, including ties. Short histories are checked against a version that tries every way of cutting them into blocks, and trials of 2,400 subjects in 40 categories against a plain watcher. That no other watcher does better follows from Bayes' rule if the draws are random, and isn't proved.
+- That `restore` accepts every record that `save` writes, and which error it gives for a damaged one.
 
-test/large.stet assigns 500,000 subjects in 1,000 categories, which takes about half a second, as does restoring them.
+test/large.stet assigns 500,000 subjects in 1,000 categories, which takes about half a second. Restoring them takes a little longer.
