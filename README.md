@@ -40,7 +40,9 @@ demo/main.stet is a longer example, with a withdrawal and all the reports.
 
 For a trial without categories, declare just one. To balance on several factors, declare each combination, such as "Leeds, over 65".
 
-**Keep the secret, the traces and the saved record from anyone who enrolls subjects.** The secret gives away every future group, and the others show where blocks end. An `Assignment` shows neither. **Keep one live trial, and restore only its latest record.** A copy or an older record is still valid, and would deal the same places to other subjects.
+**Keep the secret, the traces and the saved record from anyone who enrolls subjects.** The secret gives away every future group, and the others show where blocks end. An `Assignment` shows neither.
+
+**Keep one live trial, and restore only its latest record.** A `Trial` can't be copied, so edit it where it's kept, and let tasks share it through a port (tests/sharing.tests). Where state has to be copyable, as in `shared_state` or a web page, keep the saved text instead, and restore, assign and save in one change. Nothing stops you from restoring an older record, or the same one twice, and that would deal the same places to other subjects.
 
 ## The reports
 **Imbalance** divides each group's count by its weight (in lowest terms), and takes the largest of these minus the smallest, as an exact fraction. For 1:1 it's the difference in head count. For 2:1, counts of 8 and 4 give 0, while 9 and 4 give 1/2. A category's worst possible is the largest block size divided by the sum of those weights, so blocks of up to 9 at 2:1 give 3. The whole trial's is that times the number of categories. Those who withdrew still count. `remaining_imbalance` leaves them out, and has no bound.
@@ -73,5 +75,6 @@ These hold for every plan, secret and order of calls, however long the trial.
 - That sizes and orders are equally likely, that changing any one byte of the secret changes the draws, and that draws and seals match Python's.
 - The watcher's `guessed`, `certain` and `rate()`, including ties. Short histories are checked against a version that tries every way of cutting them into blocks, and trials of 2,400 subjects in 40 categories against a plain watcher. That no other watcher does better follows from Bayes' rule if the draws are random, and isn't proved.
 - That `restore` accepts every record that `save` writes, and which error it gives for a damaged one.
+- That the compiler refuses a program that copies a trial (test/misuse.sh).
 
 test/large.stet assigns 500,000 subjects in 1,000 categories, which takes about half a second. Restoring them takes a little longer.

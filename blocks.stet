@@ -44,7 +44,9 @@ Refusal is Shown {
 
 type Entry { assignment: Assignment, place: Place }
 
-pub type Trial {
+// A trial is `unique` because a copy would deal the same places again, and what was assigned on it
+// would never be recorded. Stet would otherwise make one unasked, such as for a getter's result.
+pub unique type Trial {
   pub readonly plan: Plan,
   seed: Seed,
   design: Design,

@@ -1,0 +1,30 @@
+// A trial can't be copied, so tasks that enroll subjects share the one trial through a port.
+
+import tasks
+import ../blocks { Assignment, Trial }
+import ../helpers { plan_of, secret }
+
+type Desk { trial: Trial }
+
+fn Desk.enroll(edit self, subject: Str) -> Assignment? {
+  some(@trial.assign(subject, "all")) catch _ { none }
+}
+
+fn Desk.recorded(self) -> List<Assignment> { @trial.assignments() }
+
+shared port Enrollment = Desk { enroll, recorded }
+
+test "tasks that ask about the same subjects at once are all told what's on record" {
+  with Enrollment = Desk { trial: Trial.new(plan_of([1, 1], [2]), secret()) } {
+    told = tasks.map_index(24, task => {
+      _ = tasks.sleep(Duration.from_ms(task % 5))
+      Enrollment.enroll("P{task % 8}")
+    })
+
+    recorded = Enrollment.recorded()
+    expect recorded.size == 8 and recorded.count(each => each.group == "A") == 4
+    for task, answer in told {
+      expect answer is some(given) and given.subject == "P{task % 8}" and recorded.has(given)
+    }
+  }
+}
