@@ -364,6 +364,8 @@ pub fn Trial.guessability(self, category: Str) -> Guessability fails Refusal {
   claim fails == not @plan.categories.has(category)
   claim if succeeds {
     result.assignments == places_in(@entries.values(), category).size
+      and 0 <= result.certain <= result.assignments
+      and watcher.is_heaviest_share(result.blind_rate, @design)
   }
 
   dealer = @dealers.get(category) else fail :unknown_category(category)
@@ -372,7 +374,8 @@ pub fn Trial.guessability(self, category: Str) -> Guessability fails Refusal {
 
 // Reports the same for all categories together, for a watcher who knows each arrival's category.
 pub fn Trial.overall_guessability(self) -> Guessability {
-  claim result.assignments == @entries.size
+  claim result.assignments == @entries.size and 0 <= result.certain <= result.assignments
+  claim watcher.is_heaviest_share(result.blind_rate, @design)
 
   histories = @dealers.map((_, dealer) => dealer.groups())
   proof sum_same_lengths(histories, @dealers.values())

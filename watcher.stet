@@ -38,10 +38,7 @@ type Watcher {
 pub fn score(design: Design, histories: [List<Int>]) -> Guessability {
   claim result.assignments == histories.sum(history => history.size)
   claim 0 <= result.certain <= result.assignments
-  claim any weight in design.weights {
-    identical(result.blind_rate, F64(weight) / F64(design.round_size))
-      and every other in design.weights { other <= weight }
-  }
+  claim is_heaviest_share(result.blind_rate, design)
 
   heaviest = design.weights.max() else panic("a design has groups")
   var assignments = 0, guessed = 0.0, certain = 0
@@ -63,6 +60,13 @@ pub fn score(design: Design, histories: [List<Int>]) -> Guessability {
   }
 
   Guessability { assignments, guessed, certain, blind_rate: F64(heaviest) / F64(design.round_size) }
+}
+
+pub spec fn is_heaviest_share(rate: F64, design: Design) -> Bool {
+  any weight in design.weights {
+    identical(rate, F64(weight) / F64(design.round_size))
+      and every other in design.weights { other <= weight }
+  }
 }
 
 fn credit(chances: [F64], actual: Int) -> F64 {
