@@ -59,7 +59,7 @@ These hold for every plan, secret and order of calls, however long the trial.
 - **Blocks.** In `traces()`, every finished block has the plan's exact ratio. A block has one of the plan's sizes, and is finished before its category starts another, with no position skipped or repeated (audit.stet).
 - **The record.** `assignments()` and `traces()` list every subject once, in order of arrival. They, `find` and `trace_of` all give the group that the subject was told, and a trace gives the place that it was dealt and whether it has withdrawn.
 - **The draws.** Every block's size and every place's group is the one that the recipe above gives, with the whole secret as the key. A secret under 16 bytes is refused.
-- **Balance.** No category's imbalance ever passes the bound that `balance` states, nor the whole trial's that of `overall_balance`. In both reports, the assigned and remaining counts are those of the subjects, and both imbalances are those of the counts, with the ratio in lowest terms.
+- **Balance.** No category's imbalance ever passes the bound that `balance` states, nor the whole trial's that of `overall_balance`. In both reports, the assigned and remaining counts are those of the subjects, and both imbalances are those of the counts, with the ratio in lowest terms. The fractions are in lowest terms too, so `==` compares their values.
 - **Asking again** about a subject returns the original assignment and changes nothing. Assigning one subject changes no other's assignment. A new subject is refused only if it's blank or its category is unknown, and a refusal changes nothing.
 - **A withdrawal** changes no assignment and reopens no place, and later arrivals get the groups that they would have had anyway (proved.stet).
 - **Saving.** A saved record has the plan, every trace and a valid seal. A record is only restored if its seal is right for the secret, and the trial then has just that plan and those traces. Any change to the plan or to a trace changes the text that's sealed.

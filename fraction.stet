@@ -1,8 +1,18 @@
+part proofs/fraction
+
 // An exact number that's at least 0. It's kept in lowest terms, so that `==` compares values.
 //
 // Its parts are i128s because they come from multiplying a weight by a count or by another weight.
 pub type Fraction { pub readonly numerator: i128, pub readonly denominator: i128 }
   claim @numerator >= 0 and @denominator >= 1
+  claim is_in_lowest_terms(@numerator, @denominator)
+
+spec fn is_in_lowest_terms(numerator: Int, denominator: Int) -> Bool {
+  opaque
+  every divisor: i128 {
+    if divisor >= 2 { numerator % divisor != 0 or denominator % divisor != 0 }
+  }
+}
 
 pub Fraction is Equal
 
@@ -17,6 +27,7 @@ pub fn Fraction.new(numerator: i128, denominator: i128) -> Fraction {
   claim result.numerator * denominator == numerator * result.denominator
 
   divisor = gcd(numerator, denominator)
+  proof nothing_more_divides(numerator / divisor, denominator / divisor, divisor)
   Fraction { numerator: numerator / divisor, denominator: denominator / divisor }
 }
 
@@ -32,6 +43,10 @@ pub fn Fraction.to_float(self) -> F64 { F64(@numerator) / F64(@denominator) }
 fn gcd(a: i128, b: i128) -> i128 {
   require a >= 0, b >= 1
   claim result >= 1 and a % result == 0 and b % result == 0
+  claim every other: i128 {
+    if other >= 1 and a % other == 0 and b % other == 0 { result % other == 0 }
+  }
+
   decreases b
 
   rest = a % b
