@@ -17,9 +17,9 @@ proof fn nothing_more_divides(numerator: Int, denominator: Int, greatest: Int) {
     if divisor >= 2 { numerator % divisor != 0 or denominator % divisor != 0 }
   } by {
     if divisor >= 2 and numerator % divisor == 0 and denominator % divisor == 0 {
+      // The product would divide both parts as they were before they were reduced.
       prove (numerator * greatest) % (divisor * greatest) == 0
-      prove (denominator * greatest) % (divisor * greatest) == 0
-      prove greatest % (divisor * greatest) == 0
+        and (denominator * greatest) % (divisor * greatest) == 0
     }
   }
 }
