@@ -5,7 +5,8 @@
 - **Do those who withdrew count toward it?** Yes. Their places aren't reopened, so no bound could hold otherwise. The balance of those who remain is reported beside it, with no bound.
 - **What does the watcher know?** The plan, and every earlier assignment with its category, but not the seed or where blocks end. The watcher makes the best guess that this allows.
 - **What if a subject is asked about again under another category?** The original assignment is returned, even if the new category is unknown or the subject has withdrawn. It names the original category, so a caller can notice.
-- **Is a secret with zero bytes added at its end another secret?** Not up to 64 bytes, since HMAC pads its key with zeros. HMAC also replaces a longer key with its SHA-256. Such secrets deal the same trial and restore each other's records. Telling them apart would change the draws of saved trials.
+- **Is a secret with zero bytes added at its end another secret?** Not up to 64 bytes, since HMAC pads its key with zeros. Such secrets deal the same trial and restore each other's records. Telling them apart would change the draws of saved trials.
+- **Should a new trial refuse a secret of over 64 bytes?** It doesn't, and the README warns of it. HMAC replaces such a key with its SHA-256, so anyone who's shown that hash can work out every group and seal records. `Trial.new` could refuse one while `restore` went on accepting it, but that would stop callers who use a long secret safely.
 - **Does leaving `"weight":1` out of a saved record count as reformatting it?** Yes. A weight is 1 by default, so the record still gives the same plan.
 
 ## Rules that must always hold

@@ -40,7 +40,7 @@ demo/main.stet is a longer example, with a withdrawal and all the reports.
 
 For a trial without categories, declare just one. To balance on several factors, declare each combination, such as "Leeds, over 65".
 
-**Keep the secret, the traces and the saved record from anyone who enrolls subjects.** The secret gives away every future group, and the others show where blocks end. An `Assignment` shows neither.
+**Keep the secret, the traces and the saved record from anyone who enrolls subjects.** The secret gives away every future group, and the others show where blocks end. An `Assignment` shows neither. If you publish the secret's SHA-256, to show that it was fixed in advance, keep the secret to 64 bytes or fewer. A longer one's SHA-256 works just as the secret does.
 
 **Keep one live trial, and restore only its latest record.** A `Trial` can't be copied, so edit it where it's kept, and let tasks share it through a port (tests/sharing.tests). Where state has to be copyable, as in `shared_state` or a web page, keep the saved text instead, and restore, assign and save in one change. Nothing stops you from restoring an older record, or the same one twice, and that would deal the same places to other subjects.
 

@@ -1,4 +1,5 @@
 import json
+import sha256
 import ../blocks { Trial }
 import ../helpers { plan_of, secret }
 import ../record
@@ -142,6 +143,17 @@ test "a sealed record with an unsound plan is refused" {
 test "a zero byte added to the secret makes no difference, but any other byte does" {
   expect Trial.restore(saved, concat([secret(), [u8(0)]])).save() == saved
   expect Trial.restore(saved, concat([secret(), [u8(each(1..256))]])) fails :seal_mismatch
+}
+
+// HMAC replaces a longer key with its hash, so the README warns against publishing that.
+test "a secret's SHA-256 stands in for it only if it's over 64 bytes" {
+  key = List.filled_by(each(32, 64, 65, 128), at => u8(at))
+  text = Trial.new(plan_of([1, 1], [2]), key).save()
+  if key.size > 64 {
+    expect Trial.restore(text, sha256.sha256(key)).save() == text
+  } else {
+    expect Trial.restore(text, sha256.sha256(key)) fails :seal_mismatch
+  }
 }
 
 test "a weight may only be left out of a record if it's 1, which is the default" {
