@@ -5,6 +5,9 @@
 - **Do those who withdrew count toward it?** Yes. Their places aren't reopened, so no bound could hold otherwise. The balance of those who remain is reported beside it, with no bound.
 - **What does the watcher know?** The plan, and every earlier assignment with its category, but not the seed or where blocks end. The watcher makes the best guess that this allows.
 - **What if a subject is asked about again under another category?** The original assignment is returned, even if the new category is unknown or the subject has withdrawn. It names the original category, so a caller can notice.
+- **Is a subject that's spelled another way the same subject?** No. Names and subjects are compared byte for byte, so "s1", "S1" and "S1 " are three subjects, as are two encodings of "é". Someone who retypes an id gets a new draw. Trimming or folding ids would stop that, but could merge real subjects, even in saved trials.
+- **Who makes sure that a restored record is the latest?** The caller. An older one is accepted, and the subjects that it lacks may then get other groups. `restore` could take the latest seal and refuse any other, if callers kept that apart from the record.
+- **May two trials share a secret?** Nothing stops it, though the README says not to. With the same ratio and block sizes, categories of the same name are then dealt in the same order, so one trial gives the other away. A trial's name could go into each draw, which would need a new saved format.
 - **Is a secret with zero bytes added at its end another secret?** Not up to 64 bytes, since HMAC pads its key with zeros. Such secrets deal the same trial and restore each other's records. Telling them apart would change the draws of saved trials.
 - **Should a new trial refuse a secret of over 64 bytes?** It doesn't, and the README warns of it. HMAC replaces such a key with its SHA-256, so anyone who's shown that hash can work out every group and seal records. `Trial.new` could refuse one while `restore` went on accepting it, but that would stop callers who use a long secret safely.
 - **Does leaving `"weight":1` out of a saved record count as reformatting it?** Yes. A weight is 1 by default, so the record still gives the same plan.
@@ -15,12 +18,12 @@
 3. Asking about a subject again gives the original assignment, and uses up no place.
 4. A withdrawal changes nobody's group, now or later, and reopens no place.
 5. Every assignment is on record, and can be worked out again from the plan and the seed.
-6. Without the seed, nobody can guess the next group better than the watcher that I'm told about.
+6. Without the seed, the traces or the saved record, nobody can guess the next group better than the watcher that I'm told about.
 
 ## Other rules
 - A ratio is reduced to lowest terms, so 2:2 allows a block of 2.
 - A plan needs at least two groups, one block size and one category. A name or a size that's listed twice is refused, and so is a blank name.
-- Names and subjects are compared byte for byte, so "s1", "S1" and "S1 " are three subjects. A blank subject is refused.
+- A blank subject is refused.
 - Withdrawing twice is the same as withdrawing once. Withdrawing a subject who was never assigned is refused.
 - A saved record may be reformatted as JSON, but any other change to it is refused. So a plan can't be changed once its trial has started.
 - The watcher counts two groups as tied if their chances are within 1e-12, so that rounding doesn't decide a guess.
