@@ -10,6 +10,7 @@ import ./balance
 import ./dealer { Dealer, Place, comes_next, in_block }
 import ./design { Design }
 import ./fraction
+import ./ids { are_alike }
 import ./imbalance { bounds_add, is_imbalance, is_within }
 import ./record
 import ./seed { Seed }
@@ -94,6 +95,14 @@ pub unique type Trial {
   claim every group: Int {
     total_for(@withdrawn_counts.entry_list(), group)
       == withdrawn_in_all(@entries.values(), @withdrawn, group)
+  }
+
+  // No call gives a place to a new subject whose id is alike to another on record. This is about
+  // calls, and not every trial, since a restored record may have alike ids already.
+  claim every pub method {
+    every subject, _ in @entries, other, _ in @entries {
+      if other != subject and are_alike(subject, other) { (old @entries).has(subject) }
+    }
   }
 
 spec fn places_in(entries: [Entry], category: Text) -> [Place] {
