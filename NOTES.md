@@ -5,7 +5,6 @@
 - **Do those who withdrew count toward it?** Yes. Their places aren't reopened, so no bound could hold otherwise. The balance of those who remain is reported beside it, with no bound.
 - **What does the watcher know?** The plan, and every earlier assignment with its category, but not the seed or where blocks end. The watcher makes the best guess that this allows.
 - **What if a subject is asked about again under another category?** The original assignment is returned, even if the new category is unknown or the subject has withdrawn. It names the original category, so a caller can notice.
-- **Is a subject that's spelled another way the same subject?** No. Names and subjects are compared byte for byte, so "s1", "S1" and "S1 " are three subjects, as are two encodings of "é". Someone who retypes an id gets a new draw. Trimming or folding ids would stop that, but could merge real subjects, even in saved trials.
 - **Who makes sure that a restored record is the latest?** The caller. An older one is accepted, and the subjects that it lacks may then get other groups. `restore` could take the latest seal and refuse any other, if callers kept that apart from the record.
 - **May two trials share a secret?** Nothing stops it, though the README says not to. With the same ratio and block sizes, categories of the same name are then dealt in the same order, so one trial gives the other away. A trial's name could go into each draw, which would need a new saved format.
 - **Is a secret with zero bytes added at its end another secret?** Not up to 64 bytes, since HMAC pads its key with zeros. Such secrets deal the same trial and restore each other's records. Telling them apart would change the draws of saved trials.
@@ -19,10 +18,14 @@
 4. A withdrawal changes nobody's group, now or later, and reopens no place.
 5. Every assignment is on record, and can be worked out again from the plan and the seed.
 6. Without the seed, the traces or the saved record, nobody can guess the next group better than the watcher that I'm told about.
+7. A new subject never gets a place if its id is alike to one on record, also after a restore.
+8. A record that restored before still does, and its trial deals the same places as it would have.
+9. Assigning a subject doesn't get slower as the trial grows.
 
 ## Other rules
 - A ratio is reduced to lowest terms, so 2:2 allows a block of 2.
 - A plan needs at least two groups, one block size and one category. A name or a size that's listed twice is refused, and so is a blank name.
+- The names of groups and categories are compared byte for byte.
 - A blank subject is refused.
 - Withdrawing twice is the same as withdrawing once. Withdrawing a subject who was never assigned is refused.
 - A saved record may be reformatted as JSON, but any other change to it is refused. So a plan can't be changed once its trial has started.

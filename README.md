@@ -30,7 +30,7 @@ demo/main.stet is a longer example, with a withdrawal and all the reports.
 | Call | What it does |
 |-|-|
 | `Trial.new(plan, secret)` | Starts a trial. Each block size has to hold the exact ratio. The secret needs at least 16 bytes, and should be random and used for one trial only. |
-| `assign(subject, category)` | Returns the subject's assignment, which is the original one if it has been asked about before. |
+| `assign(subject, category)` | Returns the subject's assignment, which is the original one if it has been asked about before. Refuses a retyped id (see below). |
 | `find(subject)`, `assignments()` | Look up one assignment, or list them in order of arrival. |
 | `withdraw(subject)`, `has_withdrawn(subject)` | Record that a subject has left, and ask. Its assignment stands, and its place stays used. |
 | `balance(category)`, `overall_balance()` | Report each group's count, the imbalance now, and the worst that's possible. |
@@ -43,6 +43,15 @@ For a trial without categories, declare just one. To balance on several factors,
 **Keep the secret, the traces and the saved record from anyone who enrolls subjects.** The secret gives away every future group, and the others show where blocks end. An `Assignment` shows neither. If you publish the secret's SHA-256, to show that it was fixed in advance, keep the secret to 64 bytes or fewer. A longer one's SHA-256 works just as the secret does.
 
 **Keep one live trial, and restore only its latest record.** A `Trial` can't be copied, so edit it where it's kept, and let tasks share it through a port (tests/sharing.tests). Where state has to be copyable, as in `shared_state` or a web page, keep the saved text instead, and restore, assign and save in one change. Nothing stops you from restoring an older record, or the same one twice, and that would deal the same places to other subjects.
+
+## Retyped ids
+Two ids are *alike* if they're equal once white space is dropped from both ends of each, and A to Z are taken as a to z. White space is whatever makes a subject blank: Unicode's spaces, tabs and line breaks, and the zero-width U+200B to U+200D, U+2060 and U+FEFF.
+
+An id that's on record, byte for byte, gives its original assignment. `assign` refuses any other id that's alike to one on record, whatever category is passed, and even if that subject has withdrawn. It fails with `:alike_subject(id)`, which gives the id on record but not its group, and nothing changes. Ids are never merged. They're recorded as given, and looking up, tracing and withdrawing need the exact id.
+
+**Any other misspelling is a new subject, and gets a new draw.** "P01", "P 01" and "P1" are three subjects. "É1" and "é1" are two, as are two encodings of "é".
+
+A saved record that already has alike ids still restores, and each of them keeps its own assignment. A refusal then gives the earliest.
 
 ## The reports
 **Imbalance** divides each group's count by its weight (in lowest terms), and takes the largest of these minus the smallest, as an exact fraction. For 1:1 it's the difference in head count. For 2:1, counts of 8 and 4 give 0, while 9 and 4 give 1/2. A category's worst possible is the largest block size divided by the sum of those weights, so blocks of up to 9 at 2:1 give 3. The whole trial's is that times the number of categories. Those who withdrew still count. `remaining_imbalance` leaves them out, and has no bound.
@@ -60,7 +69,8 @@ These hold for every plan, secret and order of calls, however long the trial.
 - **The record.** `assignments()` and `traces()` list every subject once, in order of arrival. They, `find` and `trace_of` all give the group that the subject was told, and a trace gives the place that it was dealt and whether it has withdrawn.
 - **The draws.** Every block's size and every place's group is the one that the recipe above gives, with the whole secret as the key. A secret under 16 bytes is refused.
 - **Balance.** No category's imbalance ever passes the bound that `balance` states, nor the whole trial's that of `overall_balance`. In both reports, the assigned and remaining counts are those of the subjects, and both imbalances are those of the counts, with the ratio in lowest terms. The fractions are in lowest terms too, so `==` compares their values.
-- **Asking again** about a subject returns the original assignment and changes nothing. Assigning one subject changes no other's assignment. A new subject is refused only if it's blank or its category is unknown, and a refusal changes nothing.
+- **Asking again** about a subject returns the original assignment and changes nothing. Assigning one subject changes no other's assignment. A new subject is refused only if it's blank, its id is alike to one on record or its category is unknown, and a refusal changes nothing.
+- **Retyped ids.** No call on a trial, new or restored, gives a place to a new id that's alike to one on record. `assign` refuses it as `:alike_subject` in any category, and gives the earliest such id. Which ids count as alike is only tested.
 - **A withdrawal** changes no assignment and reopens no place, and later arrivals get the groups that they would have had anyway (proved.stet).
 - **Saving.** A saved record has the plan, every trace and a valid seal. A record is only restored if its seal is right for the secret, and the trial then has just that plan and those traces. Any change to the plan or to a trace changes the text that's sealed.
 - **Guessability.** Each report counts all the assignments of its category, or of the trial, and `blind_rate` is the heaviest group's share.
@@ -74,7 +84,8 @@ These hold for every plan, secret and order of calls, however long the trial.
 - That a sound plan is accepted, which error an unsound one gets, and that the bounds can really be reached.
 - That sizes and orders are equally likely, that changing any one byte of the secret changes the draws, and that draws and seals match Python's.
 - The watcher's `guessed`, `certain` and `rate()`, including ties. Short histories are checked against a version that tries every way of cutting them into blocks, and trials of 2,400 subjects in 40 categories against a plain watcher. That no other watcher does better follows from Bayes' rule if the draws are random, and isn't proved.
-- That `restore` accepts every record that `save` writes, and which error it gives for a damaged one.
+- Which ids are alike (ids.stet). Every Unicode character is tried at both ends of an id, and inside it.
+- That `restore` accepts every record that `save` writes, including those with alike ids, and which error it gives for a damaged one.
 - That the compiler refuses a program that copies a trial (test/misuse.sh).
 
-test/large.stet assigns 500,000 subjects in 1,000 categories, which takes about half a second. Restoring them takes a little longer.
+test/large.stet assigns 500,000 subjects in 1,000 categories, which takes under a second, as does restoring them. It then retypes every id, and each is refused.

@@ -31,12 +31,18 @@ pub type RestoreError = record.RestoreError
 // block ends would give its last places away. The number counts the trial's arrivals from 1.
 pub data Assignment { number: Int, subject: Text, category: Text, group: Text }
 
-pub type Refusal = blank_subject | unknown_category(Text) | unknown_subject(Text)
+pub type Refusal =
+  | blank_subject
+  // Holds the id on record that the new one is alike to, or the earliest if there are several.
+  | alike_subject(Text)
+  | unknown_category(Text)
+  | unknown_subject(Text)
 
 Refusal is Shown {
   fn text(self) -> Text {
     match self {
       :blank_subject => "a subject can't be blank"
+      :alike_subject(on_record) => "the id is too like \"{on_record}\", which is already on record"
       :unknown_category(name) => "the plan has no category \"{name}\""
       :unknown_subject(subject) => "the subject \"{subject}\" has no assignment"
     }
@@ -55,6 +61,8 @@ pub unique type Trial {
   dealers: Map<Text, Dealer>,
   // By subject, in order of arrival.
   entries: Map<Text, Entry>,
+  // The earliest subject with each folded id, so that finding an alike one takes no search.
+  earliest: Map<Text, Text>,
   // Who has left, and how many from each category and group. Dealing never looks at these.
   withdrawn: Set<Text>,
   withdrawn_counts: Map<(Text, Int), Int>,
@@ -85,6 +93,14 @@ pub unique type Trial {
 
   // Arrivals are numbered from 1, in order.
   claim every at, entry in @entries.values() { entry.assignment.number == at + 1 }
+
+  // `earliest` covers every subject, and names only subjects.
+  claim every key, subject in @earliest { @entries.has(subject) and ids.folded(subject) == key }
+  claim every subject, entry in @entries {
+    @earliest.get(ids.folded(subject)) is some(first)
+      and @entries.get(first) is some(first_entry)
+      and first_entry.assignment.number <= entry.assignment.number
+  }
 
   // The counts of those who left are those of the subjects who left, by category and in all.
   claim every category: Text, group: Int {
@@ -141,6 +157,7 @@ pub fn Trial.new(take plan: Plan, secret: [u8]) -> Trial fails PlanError | Short
     design,
     dealers,
     entries: Map(),
+    earliest: Map(),
     withdrawn: Set(),
     withdrawn_counts: Map(),
   }
@@ -168,12 +185,16 @@ pub fn Trial.assignments(self) -> List<Assignment> {
 }
 
 // Gives a new subject its category's next place. A subject that already has an assignment gets that
-// one again, whatever category is passed.
+// one again, whatever category is passed. Any other id that differs from one on record only by
+// white space at its ends, or by the case of A to Z, is refused.
 pub fn Trial.assign(edit self, subject: Str, category: Str) -> Assignment fails Refusal {
   claim if (old self).find(subject) is some(original) {
     succeeds and result == original and identical(self, old self)
+  } else if any other, _ in old @entries { are_alike(subject, other) } {
+    fails Refusal.alike_subject(named) and (old self).is_earliest_alike(named, subject)
   } else {
     fails == (subject.is_blank() or not @plan.categories.has(category))
+      and not fails Refusal.alike_subject(_)
       and if succeeds {
         result.category == category and result.number == old @entries.size + 1
       }
@@ -186,12 +207,27 @@ pub fn Trial.assign(edit self, subject: Str, category: Str) -> Assignment fails 
   claim identical((@plan, @seed, @withdrawn), old (@plan, @seed, @withdrawn))
 
   if @find(subject) is some(original) { return original }
+  if @earliest.get(ids.folded(subject)) is some(on_record) { fail :alike_subject(on_record) }
+  @give_place(subject, category)
+}
+
+spec fn Trial.is_earliest_alike(self, named: Text, subject: Str) -> Bool {
+  @entries.has(named) and are_alike(subject, named) and every other, entry in @entries {
+    if are_alike(subject, other) { @entries[named].assignment.number <= entry.assignment.number }
+  }
+}
+
+// Gives a subject its category's next place, even if its id is alike to one on record.
+fn Trial.give_place(edit self, subject: Str, category: Str) -> Assignment fails Refusal {
+  proved require not @entries.has(subject)
+
   if subject.is_blank() { fail :blank_subject }
   edit dealer = @dealers.get(category) else fail :unknown_category(category)
   place = dealer.deal(@seed)
   group = @plan.groups[place.group].name
   assignment = Assignment { number: @entries.size + 1, subject, category, group }
   @entries[subject] = Entry { assignment, place }
+  _ = @earliest.get_or_insert(ids.folded(subject), subject)
   spec entry = @entries[subject]
   prove @entries.values() == (old @entries).values() + [entry]
   prove every name: Text {
@@ -232,6 +268,7 @@ pub spec fn Trial.same_but_for_withdrawals(self, other: Trial) -> Bool {
   identical((@plan, @seed, @design), (other.plan, other.seed, other.design))
     and identical(@dealers, other.dealers)
     and identical(@entries, other.entries)
+    and identical(@earliest, other.earliest)
 }
 
 // Returns where a subject's assignment came from, or none if it has none. A trace says where its
@@ -416,14 +453,16 @@ pub fn Trial.restore(saved: [u8], secret: [u8]) -> Trial fails RestoreError | Sh
     invariant trial.has_traces(recorded.traces[..at])
 
     differs = RestoreError.replay_differs(at + 1)
+    if trial.entries.has(expected.subject) { fail differs }
     {
-      _ = trial.assign(expected.subject, expected.category)
+      // A record may have alike ids, which `assign` would refuse, and each keeps its own place.
+      _ = trial.give_place(expected.subject, expected.category)
       if expected.has_withdrawn { trial.withdraw(expected.subject) }
     } catch _ {
       fail differs
     }
 
-    if expected.number != at + 1 or trial.trace_of(expected.subject) != expected { fail differs }
+    if trial.trace_of(expected.subject) != expected { fail differs }
   }
 
   trial

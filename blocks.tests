@@ -44,12 +44,12 @@ test "asking again gives the original assignment, and uses no place" {
 
 test "assignments are listed in order of arrival" {
   var trial = two_sites()
-  for (subject, category) in [("zoe", "south"), ("Zoe", "north"), ("al", "south")] {
+  for (subject, category) in [("zoe", "south"), ("Zed", "north"), ("al", "south")] {
     _ = trial.assign(subject, category)
   }
 
   expect trial.assignments().map(each => "{each.number} {each.subject} {each.category}")
-    == ["1 zoe south", "2 Zoe north", "3 al south"]
+    == ["1 zoe south", "2 Zed north", "3 al south"]
 }
 
 test "a refused arrival leaves no trace" {

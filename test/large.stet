@@ -46,6 +46,18 @@ fn main() {
 
   saved = trial.save()
   lap(edit start, "saving")
-  if Trial.restore(saved, secret).traces() != trial.traces() { panic("the restored trial differs") }
+  var restored = Trial.restore(saved, secret)
+  if restored.traces() != trial.traces() { panic("the restored trial differs") }
   lap(edit start, "restoring")
+
+  for number in 0..subjects {
+    _ = restored.assign("Subject {number} ", "site 0") catch :alike_subject(on_record) {
+      if on_record != "subject {number}" { panic("a refusal named the wrong subject") }
+      continue
+    }
+
+    panic("a retyped id got a place")
+  }
+
+  lap(edit start, "refusing every id, retyped")
 }

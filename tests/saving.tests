@@ -39,7 +39,12 @@ test "a trial that's restored after every arrival matches one that never stopped
   for arrival in arrivals {
     subject = "#{arrival.subject}"
     category = steady.plan.categories[if arrival.is_north { 0 } else { 1 }]
-    expect restarted.assign(subject, category) == steady.assign(subject, category)
+    told = steady.assign(subject, category) catch :alike_subject(on_record) {
+      expect restarted.assign(subject, category) fails :alike_subject(named) and named == on_record
+      continue
+    }
+
+    expect restarted.assign(subject, category) == told
     if arrival.withdraws {
       restarted.withdraw(subject)
       steady.withdraw(subject)
@@ -80,10 +85,12 @@ test "swapped subjects and an erased withdrawal are refused" {
 test "even the seed's holder can't seal an assignment that wasn't dealt" {
   trial = ann_and_bob()
   var traces = trial.traces()
-  match each(0..4) {
+  match each(0..6) {
     0 => traces[1].group = if traces[1].group == "A" { "B" } else { "A" }
     1 => traces[1].category = "west"
     2 => traces[1].block_size = 9
+    3 => traces[1].subject = each("ann", " ")
+    4 => traces[1].number = 3
     else => traces[1] = traces[0]
   }
 

@@ -28,3 +28,12 @@ test "tasks that ask about the same subjects at once are all told what's on reco
     }
   }
 }
+
+test "of tasks that spell one id in different ways at once, just one gets a place" {
+  spellings = ["P01", "p01", " P01", "P01 "]
+  with Enrollment = Desk { trial: Trial.new(plan_of([1, 1], [2]), secret()) } {
+    told = tasks.map_index(4, task => Enrollment.enroll(spellings[task]))
+    recorded = Enrollment.recorded()
+    expect recorded.size == 1 and told.filter_map(answer => answer) == recorded
+  }
+}
