@@ -145,7 +145,7 @@ spec fn total_for(counts: [MapEntry<(Text, Int), Int>], group: Int) -> Int {
 // for one trial only, and keep it from anyone who enrolls subjects.
 pub fn Trial.new(take plan: Plan, secret: [u8]) -> Trial fails PlanError | ShortSeed {
   claim if succeeds { result.plan == old plan and result.entries.size == 0 }
-  claim if succeeds { result.seed.is_from(secret) }
+  claim if succeeds { result.seed.is_from(secret) and 16 <= secret.size <= 64 }
 
   design = Design(plan)
   var dealers = Map<Text, Dealer>()
