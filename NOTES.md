@@ -8,7 +8,6 @@
 - **Who makes sure that a restored record is the latest?** The caller. An older one is accepted, and the subjects that it lacks may then get other groups. `restore` could take the latest seal and refuse any other, if callers kept that apart from the record.
 - **May two trials share a secret?** Nothing stops it, though the README says not to. With the same ratio and block sizes, categories of the same name are then dealt in the same order, so one trial gives the other away. A trial's name could go into each draw, which would need a new saved format.
 - **Is a secret with zero bytes added at its end another secret?** Not up to 64 bytes, since HMAC pads its key with zeros. Such secrets deal the same trial and restore each other's records. Telling them apart would change the draws of saved trials.
-- **Should a new trial refuse a secret of over 64 bytes?** It doesn't, and the README warns of it. HMAC replaces such a key with its SHA-256, so anyone who's shown that hash can work out every group and seal records. `Trial.new` could refuse one while `restore` went on accepting it, but that would stop callers who use a long secret safely.
 - **Does leaving `"weight":1` out of a saved record count as reformatting it?** Yes. A weight is 1 by default, so the record still gives the same plan.
 
 ## Rules that must always hold
@@ -25,6 +24,7 @@
 ## Other rules
 - A ratio is reduced to lowest terms, so 2:2 allows a block of 2.
 - A plan needs at least two groups, one block size and one category. A name or a size that's listed twice is refused, and so is a blank name.
+- A new trial refuses a secret of over 64 bytes, but a restore accepts one. If the plan is unsound too, that's the error that's given.
 - The names of groups and categories are compared byte for byte.
 - A blank subject is refused.
 - Withdrawing twice is the same as withdrawing once. Withdrawing a subject who was never assigned is refused.

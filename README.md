@@ -29,7 +29,7 @@ demo/main.stet is a longer example, with a withdrawal and all the reports.
 
 | Call | What it does |
 |-|-|
-| `Trial.new(plan, secret)` | Starts a trial. Each block size has to hold the exact ratio. The secret needs at least 16 bytes, and should be random and used for one trial only. |
+| `Trial.new(plan, secret)` | Starts a trial. Each block size has to hold the exact ratio. The secret needs 16 to 64 bytes, or it fails with `ShortSeed` or `LongSeed`. It should be random, and must be used for one trial only. |
 | `assign(subject, category)` | Returns the subject's assignment, which is the original one if it has been asked about before. Refuses a retyped id (see below). |
 | `find(subject)`, `assignments()` | Look up one assignment, or list them in order of arrival. |
 | `withdraw(subject)`, `has_withdrawn(subject)` | Record that a subject has left, and ask. Its assignment stands, and its place stays used. |
@@ -40,7 +40,9 @@ demo/main.stet is a longer example, with a withdrawal and all the reports.
 
 For a trial without categories, declare just one. To balance on several factors, declare each combination, such as "Leeds, over 65".
 
-**Keep the secret, the traces and the saved record from anyone who enrolls subjects.** The secret gives away every future group, and the others show where blocks end. An `Assignment` shows neither. If you publish the secret's SHA-256, to show that it was fixed in advance, keep the secret to 64 bytes or fewer. A longer one's SHA-256 works just as the secret does.
+**Keep the secret, the traces and the saved record from anyone who enrolls subjects.** The secret gives away every future group, and the others show where blocks end. An `Assignment` shows neither.
+
+**If a running trial's secret is over 64 bytes, never publish its SHA-256,** even to show that the secret was fixed in advance. That hash works just as the secret does. A new trial refuses such a secret, but a saved one still restores with it.
 
 **Keep one live trial, and restore only its latest record.** A `Trial` can't be copied, so edit it where it's kept, and let tasks share it through a port (tests/sharing.tests). Where state has to be copyable, as in `shared_state` or a web page, keep the saved text instead, and restore, assign and save in one change. Nothing stops you from restoring an older record, or the same one twice, and that would deal the same places to other subjects.
 
@@ -67,7 +69,7 @@ Let `draw(kind, n, limit)` be the HMAC-SHA-256 of the text `kind:n:category` und
 These hold for every plan, secret and order of calls, however long the trial.
 - **Blocks.** In `traces()`, every finished block has the plan's exact ratio. A block has one of the plan's sizes, and is finished before its category starts another, with no position skipped or repeated (audit.stet).
 - **The record.** `assignments()` and `traces()` list every subject once, in order of arrival. They, `find` and `trace_of` all give the group that the subject was told, and a trace gives the place that it was dealt and whether it has withdrawn.
-- **The draws.** Every block's size and every place's group is the one that the recipe above gives, with the whole secret as the key. A secret under 16 bytes is refused.
+- **The draws.** Every block's size and every place's group is the one that the recipe above gives, with the whole secret as the key. A secret under 16 bytes is refused, and a new trial refuses one of over 64.
 - **Balance.** No category's imbalance ever passes the bound that `balance` states, nor the whole trial's that of `overall_balance`. In both reports, the assigned and remaining counts are those of the subjects, and both imbalances are those of the counts, with the ratio in lowest terms. The fractions are in lowest terms too, so `==` compares their values.
 - **Asking again** about a subject returns the original assignment and changes nothing. Assigning one subject changes no other's assignment. A new subject is refused only if it's blank, its id is alike to one on record or its category is unknown, and a refusal changes nothing.
 - **Retyped ids.** No call on a trial, new or restored, gives a place to a new id that's alike to one on record. `assign` refuses it as `:alike_subject` in any category, and gives the earliest such id. Which ids count as alike is only tested.
@@ -85,7 +87,7 @@ These hold for every plan, secret and order of calls, however long the trial.
 - That sizes and orders are equally likely, that changing any one byte of the secret changes the draws, and that draws and seals match Python's.
 - The watcher's `guessed`, `certain` and `rate()`, including ties. Short histories are checked against a version that tries every way of cutting them into blocks, and trials of 2,400 subjects in 40 categories against a plain watcher. That no other watcher does better follows from Bayes' rule if the draws are random, and isn't proved.
 - Which ids are alike (ids.stet). Every Unicode character is tried at both ends of an id, and inside it.
-- That `restore` accepts every record that `save` writes, including those with alike ids, and which error it gives for a damaged one.
+- That `restore` accepts every record that `save` writes, including those with alike ids or a long secret, and which error it gives for a damaged one.
 - That the compiler refuses a program that copies a trial (test/misuse.sh).
 
 test/large.stet assigns 500,000 subjects in 1,000 categories, which takes under a second, as does restoring them. It then retypes every id, and each is refused.

@@ -13,13 +13,14 @@ import ./fraction
 import ./ids { are_alike }
 import ./imbalance { bounds_add, is_imbalance, is_within }
 import ./record
-import ./seed { Seed }
+import ./seed { Seed, max_new_seed_size }
 import ./watcher
 
 pub type Plan = design.Plan
 pub type Group = design.Group
 pub type PlanError = design.PlanError
 pub type ShortSeed = seed.ShortSeed
+pub type LongSeed = seed.LongSeed
 pub type Balance = balance.Balance
 pub type Tally = balance.Tally
 pub type Fraction = fraction.Fraction
@@ -143,9 +144,20 @@ spec fn total_for(counts: [MapEntry<(Text, Int), Int>], group: Int) -> Int {
 
 // Starts a trial. The secret decides every assignment, so take it from `Random.bytes(32)`, use it
 // for one trial only, and keep it from anyone who enrolls subjects.
-pub fn Trial.new(take plan: Plan, secret: [u8]) -> Trial fails PlanError | ShortSeed {
+pub fn Trial.new(take plan: Plan, secret: [u8]) -> Trial fails PlanError | ShortSeed | LongSeed {
   claim if succeeds { result.plan == old plan and result.entries.size == 0 }
   claim if succeeds { result.seed.is_from(secret) and 16 <= secret.size <= 64 }
+  claim if fails LongSeed(refusal) { secret.size > 64 and refusal.limit == 64 }
+
+  trial = Trial.empty(plan, secret)
+  if secret.size > max_new_seed_size { fail LongSeed { limit: max_new_seed_size } }
+  trial
+}
+
+// A trial with no subjects yet. It takes a long secret too, since a saved trial may have one.
+fn Trial.empty(take plan: Plan, secret: [u8]) -> Trial fails PlanError | ShortSeed {
+  claim if succeeds { result.plan == old plan and result.entries.size == 0 }
+  claim if succeeds { result.seed.is_from(secret) }
 
   design = Design(plan)
   var dealers = Map<Text, Dealer>()
@@ -445,7 +457,10 @@ pub fn Trial.restore(saved: [u8], secret: [u8]) -> Trial fails RestoreError | Sh
 
   found = record.read(saved, Seed(secret))
   spec recorded = found
-  var trial = Trial(found.plan, secret) catch PlanError(e) { fail RestoreError.unreadable("{e}") }
+  var trial = Trial.empty(found.plan, secret) catch PlanError(e) {
+    fail RestoreError.unreadable("{e}")
+  }
+
   for at, expected in found.traces {
     invariant trial.plan == recorded.plan
       and trial.seed.is_from(secret)

@@ -15,6 +15,16 @@ ShortSeed is Shown {
   fn text(self) -> Text { "a seed needs at least {min_seed_size} bytes" }
 }
 
+// HMAC replaces a longer key with its SHA-256, so that hash would give the trial away. Only a new
+// trial is held to this, since one that's running can't change its secret.
+pub const max_new_seed_size = 64
+
+pub data LongSeed { limit: Int }
+
+LongSeed is Shown {
+  fn text(self) -> Text { "a new trial's seed can have at most {@limit} bytes" }
+}
+
 // A block's size, or the group that gets a place.
 pub type Choice = size | place
 

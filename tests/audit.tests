@@ -2,8 +2,8 @@
 // this package", and shares no code with the package.
 
 import sha256
-import ../blocks { Assignment, Plan, Trace, Trial }
-import ../helpers { plan_of, secret }
+import ../blocks { Assignment, Plan, Trace }
+import ../helpers { empty_trial, plan_of, secret }
 
 fn draw(key: [u8], kind: Str, number: Int, category: Str, limit: Int) -> Int {
   var remainder = 0
@@ -33,7 +33,7 @@ fn Urn.pick(edit self, plan: Plan, key: [u8], category: Str) -> Text {
 
 // Enrolls this many subjects, of whom half go to the first category and every seventh withdraws.
 fn audit(plan: Plan, key: [u8], subjects: Int) {
-  var trial = Trial.new(plan, key), urns = Map<Text, Urn>()
+  var trial = empty_trial(plan, key), urns = Map<Text, Urn>()
   var told = List<Assignment>(), traces = List<Trace>()
   for number in 1..=subjects {
     subject = "subject {number}"
@@ -68,4 +68,8 @@ test "a long trial can be worked out again from its plan and its secret" {
 
 test "so can a trial with any secret" (start: [u8; 16], rest: List<u8>) {
   audit(plan_of([2, 1], [6, 3], ["north", "south"]), concat([start, rest]), 20)
+}
+
+test "so can a saved trial with a long secret" {
+  audit(plan_of([2, 1], [6, 3], ["north", "south"]), List.filled(each(65, 128, 1000), u8(7)), 200)
 }

@@ -1,7 +1,7 @@
 import json
 import sha256
 import ../blocks { Trial }
-import ../helpers { plan_of, secret }
+import ../helpers { empty_trial, plan_of, secret }
 import ../record
 import ../seed { Seed }
 
@@ -152,10 +152,10 @@ test "a zero byte added to the secret makes no difference, but any other byte do
   expect Trial.restore(saved, concat([secret(), [u8(each(1..256))]])) fails :seal_mismatch
 }
 
-// HMAC replaces a longer key with its hash, so the README warns against publishing that.
+// HMAC replaces a longer key with its hash, so the README warns of saved trials that have one.
 test "a secret's SHA-256 stands in for it only if it's over 64 bytes" {
   key = List.filled_by(each(32, 64, 65, 128), at => u8(at))
-  text = Trial.new(plan_of([1, 1], [2]), key).save()
+  text = empty_trial(plan_of([1, 1], [2]), key).save()
   if key.size > 64 {
     expect Trial.restore(text, sha256.sha256(key)).save() == text
   } else {
