@@ -1,14 +1,7 @@
 # Notes
 
 ## Open questions about the spec
-- **What is imbalance when the ratio isn't even?** Each group's count is divided by its weight (in lowest terms), and the imbalance is the largest of these minus the smallest. For 1:1 that's the usual difference in head count.
-- **Do those who withdrew count toward it?** Yes. Their places aren't reopened, so no bound could hold otherwise. The balance of those who remain is reported beside it, with no bound.
-- **What does the watcher know?** The plan, and every earlier assignment with its category, but not the seed or where blocks end. The watcher makes the best guess that this allows.
-- **What if a subject is asked about again under another category?** The original assignment is returned, even if the new category is unknown or the subject has withdrawn. It names the original category, so a caller can notice.
-- **Who makes sure that a restored record is the latest?** The caller. An older one is accepted, and the subjects that it lacks may then get other groups. `restore` could take the latest seal and refuse any other, if callers kept that apart from the record.
-- **May two trials share a secret?** Nothing stops it, though the README says not to. With the same ratio and block sizes, categories of the same name are then dealt in the same order, so one trial gives the other away. A trial's name could go into each draw, which would need a new saved format.
-- **Is a secret with zero bytes added at its end another secret?** Not up to 64 bytes, since HMAC pads its key with zeros. Such secrets deal the same trial and restore each other's records. Telling them apart would change the draws of saved trials.
-- **Does leaving `"weight":1` out of a saved record count as reformatting it?** Yes. A weight is 1 by default, so the record still gives the same plan.
+None.
 
 ## Rules that must always hold
 1. Every finished block has the groups in exactly my ratio, and has one of the sizes that I allowed.
@@ -22,6 +15,13 @@
 9. Assigning a subject doesn't get slower as the trial grows.
 
 ## Other rules
+- The caller must restore the latest record. An older one is accepted, and the subjects that it lacks may then get other groups.
+- The caller must use each secret for one trial only. Nothing checks this, and two trials with the same secret, ratio and block sizes deal categories of the same name in the same order.
+- Zero bytes at the end of a secret make no difference, up to 64 bytes in all, since HMAC pads its key with zeros. Such secrets deal the same trial and restore each other's records.
+- Imbalance is the largest of the groups' counts minus the smallest, once each is divided by its weight in lowest terms.
+- Those who withdrew count toward the imbalance. The balance of those who remain is reported beside it, with no bound.
+- The watcher knows the plan, and every earlier assignment with its category, but not the seed or where blocks end. The watcher makes the best guess that this allows.
+- Asking about a subject again under another category returns the original assignment, which names the original category. That holds even if the new category is unknown or the subject has withdrawn.
 - A ratio is reduced to lowest terms, so 2:2 allows a block of 2.
 - A plan needs at least two groups, one block size and one category. A name or a size that's listed twice is refused, and so is a blank name.
 - A new trial refuses a secret of over 64 bytes, but a restore accepts one. If the plan is unsound too, that's the error that's given.
@@ -29,4 +29,5 @@
 - A blank subject is refused.
 - Withdrawing twice is the same as withdrawing once. Withdrawing a subject who was never assigned is refused.
 - A saved record may be reformatted as JSON, but any other change to it is refused. So a plan can't be changed once its trial has started.
+- Leaving `"weight":1` out of a saved record counts as reformatting it, since a weight is 1 by default.
 - The watcher counts two groups as tied if their chances are within 1e-12, so that rounding doesn't decide a guess.
