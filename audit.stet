@@ -7,11 +7,16 @@ pub spec fn traces_in(traces: [Trace], category: Text) -> [Trace] {
   traces.filter(each => each.category == category)
 }
 
-// Whether one category's traces fill blocks of the plan's sizes one after another, with no gap or
-// repeat.
-pub spec fn fills_blocks_in_order(run: [Trace], plan: Plan) -> Bool {
-  (every each in run { plan.block_sizes.has(each.block_size) })
-    and (if run.size > 0 { run[0].block == 1 and run[0].position == 1 })
+// Whether each block begins with one of the plan's sizes.
+pub spec fn begins_allowed_blocks(traces: [Trace], plan: Plan) -> Bool {
+  every each in traces {
+    if each.position == 1 { plan.block_sizes.has(each.block_size) }
+  }
+}
+
+// Whether one category's traces fill blocks one after another, with no gap or repeat.
+pub spec fn fills_blocks_in_order(run: [Trace]) -> Bool {
+  (if run.size > 0 { run[0].block == 1 and run[0].position == 1 })
     and every at in 1..run.size { is_next_trace(run[at - 1], run[at]) }
 }
 

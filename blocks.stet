@@ -5,10 +5,10 @@ pub module
 
 part proofs/blocks
 
-import ./audit { fills_blocks_in_order, has_exact_ratio, traces_in }
+import ./audit { begins_allowed_blocks, fills_blocks_in_order, has_exact_ratio, traces_in }
 import ./balance
-import ./dealer { Dealer, Place, comes_next, in_block }
-import ./design { Design }
+import ./dealer { Dealer, Place, comes_next, has_drawn_size, in_block }
+import ./design { Design, Ratio }
 import ./fraction
 import ./ids { are_alike }
 import ./imbalance { bounds_add, is_imbalance, is_within }
@@ -72,7 +72,9 @@ pub unique type Trial {
   claim @design.follows(@plan) and @plan.has_distinct_names()
   claim every category: Text { @dealers.has(category) == @plan.categories.has(category) }
   claim every category, dealer in @dealers {
-    dealer.design == @design and dealer.category == category
+    dealer.ratio == @design.ratio
+      and dealer.category == category
+      and dealer.latest_rounds() <= @design.most_rounds()
   }
 
   // A category's subjects have just the places that were dealt for it, in the same order.
@@ -83,6 +85,11 @@ pub unique type Trial {
 
   // Every place can be worked out again from the plan and the seed.
   claim every _, dealer in @dealers { dealer.is_drawn_from(@seed) }
+  claim every _, entry in @entries {
+    if entry.place.position == 1 {
+      has_drawn_size(entry.place, @plan.block_sizes, entry.assignment.category, @seed)
+    }
+  }
 
   // Each subject was told the group that its place is for.
   claim every subject, entry in @entries {
@@ -161,7 +168,7 @@ fn Trial.empty(take plan: Plan, secret: [u8]) -> Trial fails PlanError | ShortSe
 
   design = Design(plan)
   var dealers = Map<Text, Dealer>()
-  for category in plan.categories { dealers[category] = Dealer(design, category) }
+  for category in plan.categories { dealers[category] = Dealer(design.ratio, category) }
 
   Trial {
     plan,
@@ -235,7 +242,7 @@ fn Trial.give_place(edit self, subject: Str, category: Str) -> Assignment fails 
 
   if subject.is_blank() { fail :blank_subject }
   edit dealer = @dealers.get(category) else fail :unknown_category(category)
-  place = dealer.deal(@seed)
+  place = dealer.deal(@design, @seed)
   group = @plan.groups[place.group].name
   assignment = Assignment { number: @entries.size + 1, subject, category, group }
   @entries[subject] = Entry { assignment, place }
@@ -307,8 +314,9 @@ pub fn Trial.traces(self) -> List<Trace> {
 
   // The block rules hold of what an auditor is shown.
   claim every listed in result { @plan.categories.has(listed.category) }
+  claim begins_allowed_blocks(result, @plan)
   claim every category in @plan.categories {
-    fills_blocks_in_order(traces_in(result, category), @plan)
+    fills_blocks_in_order(traces_in(result, category))
       and has_exact_ratio(traces_in(result, category), @plan)
   } by {
     traces_keep_block_rules(self, result, category)
@@ -343,11 +351,11 @@ fn Trial.traced(self, entry: Entry) -> Trace {
 // Reports how far a category is from the exact ratio, and how far it could ever be.
 pub fn Trial.balance(self, category: Str) -> Balance fails Refusal {
   claim fails == not @plan.categories.has(category)
-  claim if succeeds { balance.measures_its_tallies(result, @design.weights) }
+  claim if succeeds { balance.measures_its_tallies(result, @design.ratio.weights) }
   claim if succeeds {
     result.imbalance.is_at_most(result.worst_possible)
       and result.worst_possible == @design.most_rounds()
-      and is_imbalance(result.imbalance, @dealers[category].counts, @design.weights)
+      and is_imbalance(result.imbalance, @dealers[category].counts, @design.ratio.weights)
   }
 
   claim if succeeds {
@@ -363,7 +371,13 @@ pub fn Trial.balance(self, category: Str) -> Balance fails Refusal {
   dealer = @dealers.get(category) else fail :unknown_category(category)
   withdrawn =
     List.filled_by(dealer.counts.size, group => @withdrawn_counts.get((category, group)) else 0)
-  balance.of_counts(@plan.groups, @design.weights, dealer.counts, withdrawn, @design.most_rounds())
+  balance.of_counts(
+    @plan.groups,
+    @design.ratio.weights,
+    dealer.counts,
+    withdrawn,
+    @design.most_rounds(),
+  )
 }
 
 // Reports the same for all categories together. They can all lean the same way at once, so the
@@ -371,7 +385,7 @@ pub fn Trial.balance(self, category: Str) -> Balance fails Refusal {
 pub fn Trial.overall_balance(self) -> Balance {
   claim result.imbalance.is_at_most(result.worst_possible)
   claim result.worst_possible == @design.most_rounds() * @plan.categories.size
-  claim balance.measures_its_tallies(result, @design.weights)
+  claim balance.measures_its_tallies(result, @design.ratio.weights)
   claim every group, tally in result.tallies {
     tally.group == @plan.groups[group].name
       and tally.assigned == @entries.values().count(entry => entry.place.group == group)
@@ -381,7 +395,7 @@ pub fn Trial.overall_balance(self) -> Balance {
   var assigned = List.filled(@plan.groups.size, 0)
   for at, category in @plan.categories {
     invariant assigned.size == @plan.groups.size
-    invariant is_within(@design.most_rounds() * at, assigned, @design.weights)
+    invariant is_within(@design.most_rounds() * at, assigned, @design.ratio.weights)
     invariant every group, count in assigned {
       count == assigned_among(@entries.values(), @plan.categories[..at], group)
     }
@@ -395,7 +409,7 @@ pub fn Trial.overall_balance(self) -> Balance {
       @design.most_rounds(),
       counts,
       assigned,
-      @design.weights,
+      @design.ratio.weights,
     )
 
     proof one_more_category(@entries.values(), @plan.categories, at)
@@ -404,7 +418,7 @@ pub fn Trial.overall_balance(self) -> Balance {
   proof categories_cover_everyone(self)
   withdrawn = totals_by_group(@withdrawn_counts, @plan.groups.size)
   worst_possible = i128(@design.most_rounds()) * @plan.categories.size
-  balance.of_counts(@plan.groups, @design.weights, assigned, withdrawn, worst_possible)
+  balance.of_counts(@plan.groups, @design.ratio.weights, assigned, withdrawn, worst_possible)
 }
 
 fn totals_by_group(counts: Map<(Text, Int), Int>, groups: Size) -> List<Int> {
@@ -423,7 +437,7 @@ pub fn Trial.guessability(self, category: Str) -> Guessability fails Refusal {
   claim if succeeds {
     result.assignments == places_in(@entries.values(), category).size
       and 0 <= result.certain <= result.assignments
-      and watcher.is_heaviest_share(result.blind_rate, @design)
+      and watcher.is_heaviest_share(result.blind_rate, @design.ratio)
   }
 
   dealer = @dealers.get(category) else fail :unknown_category(category)
@@ -433,7 +447,7 @@ pub fn Trial.guessability(self, category: Str) -> Guessability fails Refusal {
 // Reports the same for all categories together, for a watcher who knows each arrival's category.
 pub fn Trial.overall_guessability(self) -> Guessability {
   claim result.assignments == @entries.size and 0 <= result.certain <= result.assignments
-  claim watcher.is_heaviest_share(result.blind_rate, @design)
+  claim watcher.is_heaviest_share(result.blind_rate, @design.ratio)
 
   histories = @dealers.map((_, dealer) => dealer.groups())
   proof sum_same_lengths(histories, @dealers.values())

@@ -5,7 +5,7 @@
 
 part proofs/dealer
 
-import ./design { Design }
+import ./design { Design, Ratio }
 import ./imbalance { is_within, near_shares_are_within }
 import ./seed { Seed }
 
@@ -17,7 +17,7 @@ pub data Place { group: Int, block: Int, block_size: Int, position: Int }
 type Block { number: Int, size: Int, dealt: Int, left: List<Int> }
 
 pub type Dealer {
-  pub readonly design: Design,
+  pub readonly ratio: Ratio,
   pub readonly category: Text,
   pub readonly places: List<Place>,
   // How many places each group has been dealt.
@@ -29,22 +29,19 @@ pub type Dealer {
   // Every finished block has the exact ratio.
   claim every last in @places {
     if last.position == last.block_size {
-      every group, weight in @design.weights {
-        in_block(@places, last.block, group) * @design.round_size == last.block_size * weight
+      every group, weight in @ratio.weights {
+        in_block(@places, last.block, group) * @ratio.round_size == last.block_size * weight
       }
     }
   }
 
-  // A block has an allowed size, and is finished before the next one starts.
-  claim every place in @places {
-    any size in @design.block_sizes { size == place.block_size }
-  }
+  // A block keeps its size, and is finished before the next one starts.
   claim if @places.size > 0 { @places[0].block == 1 and @places[0].position == 1 }
   claim every at in 1..@places.size { comes_next(@places[at - 1], @places[at]) }
 
-  // No group is ever further ahead of another than the stated bound.
-  claim @counts.size == @design.weights.size
-  claim is_within(@design.most_rounds(), @counts, @design.weights)
+  // No group is ever further ahead of another than the latest block has rounds.
+  claim @counts.size == @ratio.weights.size
+  claim is_within(@latest_rounds(), @counts, @ratio.weights)
 
   // The counts are those of the places.
   claim every place in @places { 0 <= place.group < @counts.size }
@@ -53,18 +50,16 @@ pub type Dealer {
   // What's left of the latest block is just what would bring each group to its share.
   claim @block.left.size == @counts.size and every left in @block.left { left >= 0 }
   claim @block.left.sum() == @block.size - @block.dealt
-  claim every group, weight in @design.weights {
+  claim every group, weight in @ratio.weights {
     @counts[group] + @block.left[group] == @rounds * weight
   }
 
-  claim every group, weight in @design.weights {
-    (in_block(@places, @block.number, group) + @block.left[group]) * @design.round_size
+  claim every group, weight in @ratio.weights {
+    (in_block(@places, @block.number, group) + @block.left[group]) * @ratio.round_size
       == @block.size * weight
   }
 
-  claim every group, weight in @design.weights {
-    @block.left[group] <= @design.most_rounds() * weight
-  }
+  claim every group, weight in @ratio.weights { @block.left[group] <= @latest_rounds() * weight }
 
   // The latest block is the one that the last place came from.
   claim every place in @places {
@@ -79,6 +74,9 @@ pub type Dealer {
   } else {
     @block.number == 0 and @block.size == 0 and @block.dealt == 0
   }
+
+// The rounds in the latest block.
+pub spec fn Dealer.latest_rounds(self) -> Int { @block.size / @ratio.round_size }
 
 pub spec fn in_block(places: [Place], block: Int, group: Int) -> Int {
   places.count(place => place.block == block and place.group == group)
@@ -95,48 +93,46 @@ pub spec fn comes_next(before: Place, after: Place) -> Bool {
   }
 }
 
-// Whether every place so far is the one that this seed gives.
-pub spec fn Dealer.is_drawn_from(self, seed: Seed) -> Bool {
-  are_drawn(@places, @design, @category, seed)
-}
-
-spec fn are_drawn(places: [Place], design: Design, category: Text, seed: Seed) -> Bool {
-  opaque
-  every at, place in places { is_drawn(place, places[..at], design, category, seed) }
-}
-
-// Whether a place is the one that README.md's recipe gives, after these earlier ones.
-spec fn is_drawn(
-  place: Place,
-  earlier: [Place],
-  design: Design,
-  category: Text,
-  seed: Seed,
-) -> Bool {
-  opaque
-  sizes = design.block_sizes
-  left = left_in(place.block, place.block_size, earlier, design)
-  ticket = seed.drawn(:place, earlier.size + 1, category, left.sum())
+// Whether a place's block has the size that README.md's recipe draws from this list.
+pub spec fn has_drawn_size(place: Place, sizes: [Int], category: Text, seed: Seed) -> Bool {
   sizes.get(seed.drawn(:size, place.block, category, sizes.size)) is some(size)
     and place.block_size == size
-    and 0 <= place.group < left.size
+}
+
+// Whether every place so far is for the group that this seed gives.
+pub spec fn Dealer.is_drawn_from(self, seed: Seed) -> Bool {
+  are_drawn(@places, @ratio, @category, seed)
+}
+
+spec fn are_drawn(places: [Place], ratio: Ratio, category: Text, seed: Seed) -> Bool {
+  opaque
+  every at, place in places { is_drawn(place, places[..at], ratio, category, seed) }
+}
+
+// Whether a place is for the group that README.md's recipe gives, after these earlier ones.
+spec fn is_drawn(place: Place, earlier: [Place], ratio: Ratio, category: Text, seed: Seed) -> Bool {
+  opaque
+  left = left_in(place.block, place.block_size, earlier, ratio)
+  ticket = seed.drawn(:place, earlier.size + 1, category, left.sum())
+  0 <= place.group < left.size
     and left[..place.group].sum() <= ticket < left[..place.group].sum() + left[place.group]
 }
 
 // Each group's share of a block, less the places that it has had there.
-spec fn left_in(block: Int, size: Int, places: [Place], design: Design) -> [Int] {
-  range_list(0, design.weights.size).map(
-    group => size / design.round_size * (design.weights.get(group) else 0)
+spec fn left_in(block: Int, size: Int, places: [Place], ratio: Ratio) -> [Int] {
+  range_list(0, ratio.weights.size).map(
+    group => size / ratio.round_size * (ratio.weights.get(group) else 0)
       - in_block(places, block, group)
   )
 }
 
-pub fn Dealer.new(take design: Design, take category: Text) -> Dealer {
-  claim result.design == old design and result.category == old category and result.places.size == 0
+pub fn Dealer.new(take ratio: Ratio, take category: Text) -> Dealer {
+  claim result.ratio == old ratio and result.category == old category and result.places.size == 0
+  claim result.latest_rounds() == 0
 
-  zeros = List.filled(design.weights.size, 0)
+  zeros = List.filled(ratio.weights.size, 0)
   block = Block { number: 0, size: 0, dealt: 0, left: zeros }
-  Dealer { design, category, places: [], counts: zeros, rounds: 0, block }
+  Dealer { ratio, category, places: [], counts: zeros, rounds: 0, block }
 }
 
 // Returns the group of each place so far.
@@ -146,17 +142,25 @@ pub fn Dealer.groups(self) -> List<Int> {
   @places.map(place => place.group)
 }
 
-// Deals the next place, from a new block if the latest one is finished.
-pub fn Dealer.deal(edit self, seed: Seed) -> Place {
+// Deals the next place, from a new block if the latest one is finished. Only a new block looks at
+// the design's sizes.
+pub fn Dealer.deal(edit self, design: Design, seed: Seed) -> Place {
+  proved require design.ratio == @ratio
   claim @places == old @places + [result]
-  claim @design == old @design and @category == old @category
+  claim @ratio == old @ratio and @category == old @category
   claim if (old self).is_drawn_from(seed) { @is_drawn_from(seed) }
+  claim if result.position == 1 {
+    has_drawn_size(result, design.block_sizes, @category, seed)
+      and @latest_rounds() <= design.most_rounds()
+  } else {
+    @latest_rounds() == (old self).latest_rounds()
+  }
 
   if @block.dealt == @block.size {
     number = @block.number + 1
-    size = @design.block_sizes[seed.draw(:size, number, @category, @design.block_sizes.size)]
-    @block = new_block(@design, number, size)
-    @rounds += size / @design.round_size
+    size = design.block_sizes[seed.draw(:size, number, @category, design.block_sizes.size)]
+    @block = new_block(@ratio, number, size)
+    @rounds += size / @ratio.round_size
   }
 
   spec open = @block
@@ -186,27 +190,27 @@ pub fn Dealer.deal(edit self, seed: Seed) -> Place {
   }
 
   prove if @block.dealt == @block.size {
-    every other, weight in @design.weights {
-      in_block(@places, place.block, other) * @design.round_size == place.block_size * weight
+    every other, weight in @ratio.weights {
+      in_block(@places, place.block, other) * @ratio.round_size == place.block_size * weight
     }
   }
 
   proof one_more_draw(old self, open, place, seed)
-  proof near_shares_are_within(@design.most_rounds(), @rounds, @counts, @design.weights)
+  proof near_shares_are_within(@block.size / @ratio.round_size, @rounds, @counts, @ratio.weights)
   place
 }
 
-fn new_block(design: Design, number: Int, size: Int) -> Block {
-  require size >= 1 and size % design.round_size == 0
+fn new_block(ratio: Ratio, number: Int, size: Int) -> Block {
+  require size >= 1 and size % ratio.round_size == 0
   claim result.number == number and result.size == size and result.dealt == 0
-  claim result.left.size == design.weights.size and result.left.sum() == size
-  claim every group, weight in design.weights {
-    result.left[group] == size / design.round_size * weight
-      and result.left[group] * design.round_size == size * weight
+  claim result.left.size == ratio.weights.size and result.left.sum() == size
+  claim every group, weight in ratio.weights {
+    result.left[group] == size / ratio.round_size * weight
+      and result.left[group] * ratio.round_size == size * weight
   }
 
-  rounds = size / design.round_size
-  Block { number, size, dealt: 0, left: design.weights.map(weight => rounds * weight) }
+  rounds = size / ratio.round_size
+  Block { number, size, dealt: 0, left: ratio.weights.map(weight => rounds * weight) }
 }
 
 // Lines up the places that are left, group by group, and returns the group of the one at `ticket`.

@@ -4,8 +4,9 @@ import ./imbalance { imbalance }
 
 fn deal_many(weights: [Int], sizes: [Int], count: Int, seed_number: Int = 0) -> List<Place> {
   seed = Seed(secret(seed_number))
-  var dealer = Dealer(Design(plan_of(weights, sizes)), "all")
-  for _ in 0..count { _ = dealer.deal(seed) }
+  design = Design(plan_of(weights, sizes))
+  var dealer = Dealer(design.ratio, "all")
+  for _ in 0..count { _ = dealer.deal(design, seed) }
   dealer.places
 }
 
@@ -51,11 +52,12 @@ test "the largest block costs no more than a small one" {
 test "the stated bound is the worst imbalance that really occurs" {
   (weights, sizes, bound) = each(([1, 1], [2, 6], 3), ([2, 1], [6, 3], 2), ([4, 6], [5, 10], 2))
   seed = Seed(secret())
-  var dealer = Dealer(Design(plan_of(weights, sizes)), "all"), is_reached = false
-  expect dealer.design.most_rounds() == bound
+  design = Design(plan_of(weights, sizes))
+  var dealer = Dealer(design.ratio, "all"), is_reached = false
+  expect design.most_rounds() == bound
   for _ in 0..5000 {
-    _ = dealer.deal(seed)
-    now = imbalance(dealer.counts, dealer.design.weights)
+    _ = dealer.deal(design, seed)
+    now = imbalance(dealer.counts, dealer.ratio.weights)
     expect now.is_at_most(bound)
     if now == Fraction(bound, 1) { is_reached = true }
   }

@@ -42,17 +42,19 @@ PlanError is Shown {
 
 pub type Positive = Int where it >= 1
 
-// The numbers of a plan that has passed its checks. A round is the shortest run that holds the
-// exact ratio, such as three places for 2:1, and every block is a whole number of rounds.
-pub type Design {
+// A round is the shortest run that holds the exact ratio, such as three places for 2:1.
+pub type Ratio {
   // The ratio in lowest terms, which is each group's places in one round.
   pub readonly weights: List<Positive>,
   pub readonly round_size: Positive,
-  pub readonly block_sizes: List<Positive>,
 }
-  claim @weights.size >= 2 and @block_sizes.size >= 1
+  claim @weights.size >= 2
   claim @round_size == @weights.sum() and is_in_lowest_terms(@weights)
-  claim every size in @block_sizes { size % @round_size == 0 }
+
+// The numbers of a plan that has passed its checks. Every block is a whole number of rounds.
+pub type Design { pub readonly ratio: Ratio, pub readonly block_sizes: List<Positive> }
+  claim @block_sizes.size >= 1
+  claim every size in @block_sizes { size % @ratio.round_size == 0 }
 
 pub fn Design.new(plan: Plan) -> Design fails PlanError {
   claim if succeeds { result.follows(plan) and plan.has_distinct_names() }
@@ -69,25 +71,27 @@ pub fn Design.new(plan: Plan) -> Design fails PlanError {
     block_sizes.push(size)
   }
 
-  Design { weights, round_size: Int(round_size), block_sizes }
+  Design { ratio: Ratio { weights, round_size: Int(round_size) }, block_sizes }
 }
 
 // The rounds in the largest block. A group is furthest ahead when it gets all its places in such a
 // block before another gets any, so this is the worst imbalance that a category can have.
 pub fn Design.most_rounds(self) -> Int {
-  claim every size in @block_sizes { size / @round_size <= result }
-  claim any size in @block_sizes { size == result * @round_size }
+  claim every size in @block_sizes { size / @ratio.round_size <= result }
+  claim any size in @block_sizes { size == result * @ratio.round_size }
 
-  (@block_sizes.max() else panic("a design has a block size")) / @round_size
+  (@block_sizes.max() else panic("a design has a block size")) / @ratio.round_size
 }
 
 // Whether this design has the plan's block sizes and the plan's ratio.
 pub spec fn Design.follows(self, plan: Plan) -> Bool {
-  @block_sizes == plan.block_sizes
-    and @weights.size == plan.groups.size
-    and every at, group in plan.groups {
-      group.weight * @weights[0] == plan.groups[0].weight * @weights[at]
-    }
+  @block_sizes == plan.block_sizes and @ratio.follows(plan)
+}
+
+pub spec fn Ratio.follows(self, plan: Plan) -> Bool {
+  @weights.size == plan.groups.size and every at, group in plan.groups {
+    group.weight * @weights[0] == plan.groups[0].weight * @weights[at]
+  }
 }
 
 pub spec fn Plan.total_weight(self) -> Int { @groups.sum(group => group.weight) }

@@ -2,8 +2,8 @@ import ./helpers { plan_of }
 
 test "a ratio is reduced to lowest terms" {
   design = Design(plan_of([6, 4, 2], [6, 12]))
-  expect design.weights == [3, 2, 1] and design.round_size == 6
-  expect Design(plan_of([2, 2], [2])).weights == [1, 1]
+  expect design.ratio.weights == [3, 2, 1] and design.ratio.round_size == 6
+  expect Design(plan_of([2, 2], [2])).ratio.weights == [1, 1]
 }
 
 test "a block size has to hold the exact ratio" {
@@ -14,7 +14,7 @@ test "a block size has to hold the exact ratio" {
 test "a ratio too large for any block is refused, and doesn't overflow" {
   most = Int.max_value()
   expect Design(plan_of([most, most - 1], [most])) fails :block_size_misfits_ratio(most)
-  expect Design(plan_of([most - 1, 1], [most])).round_size == most
+  expect Design(plan_of([most - 1, 1], [most])).ratio.round_size == most
 }
 
 test "a plan with something missing is refused" {
@@ -52,7 +52,7 @@ test "a block size is accepted exactly when every group's share of it is whole" 
 test "a long plan is checked to its end" {
   var plan = plan_of(List.filled(20, 6), List.filled_by(300, at => 20 * (at + 1)))
   plan.categories = List.filled_by(2000, site => "site {site}")
-  expect Design(plan).weights == List.filled(20, 1)
+  expect Design(plan).ratio.weights == List.filled(20, 1)
   match each(0..5) {
     0 => {
       plan.categories.push("site 0")

@@ -5,7 +5,7 @@
 // the current block ends. The watcher keeps a probability for each such round, updates them by
 // Bayes' rule, and guesses the likeliest group. No other way of guessing does better on average.
 
-import ./design { Design }
+import ./design { Design, Positive, Ratio }
 
 pub data Guessability {
   assignments: Int,
@@ -26,7 +26,7 @@ pub fn Guessability.rate(self) -> F64? {
 const tie_margin = 1e-12
 
 type Watcher {
-  design: Design,
+  ratio: Ratio,
   seen: Int,
   counts: List<Int>,
   // Each round, counted from the category's start, with which the current block could end, and its
@@ -38,15 +38,16 @@ type Watcher {
 pub fn score(design: Design, histories: [List<Int>]) -> Guessability {
   claim result.assignments == histories.sum(history => history.size)
   claim 0 <= result.certain <= result.assignments
-  claim is_heaviest_share(result.blind_rate, design)
+  claim is_heaviest_share(result.blind_rate, design.ratio)
 
-  heaviest = design.weights.max() else panic("a design has groups")
+  ratio = design.ratio
+  heaviest = ratio.weights.max() else panic("a design has groups")
   var assignments = 0, guessed = 0.0, certain = 0
   for done, history in histories {
     invariant assignments == histories[..done].sum(each => each.size)
       and 0 <= certain <= assignments
 
-    var watcher = Watcher(design)
+    var watcher = Watcher(ratio, design.block_sizes)
     for at, group in history {
       invariant assignments == histories[..done].sum(each => each.size) + at
         and 0 <= certain <= assignments
@@ -55,17 +56,17 @@ pub fn score(design: Design, histories: [List<Int>]) -> Guessability {
       assignments += 1
       guessed += credit(chances, group)
       if watcher.is_sure_of(group) { certain += 1 }
-      watcher.see(group, chances[group])
+      watcher.see(group, chances[group], design.block_sizes)
     }
   }
 
-  Guessability { assignments, guessed, certain, blind_rate: F64(heaviest) / F64(design.round_size) }
+  Guessability { assignments, guessed, certain, blind_rate: F64(heaviest) / F64(ratio.round_size) }
 }
 
-pub spec fn is_heaviest_share(rate: F64, design: Design) -> Bool {
-  any weight in design.weights {
-    identical(rate, F64(weight) / F64(design.round_size))
-      and every other in design.weights { other <= weight }
+pub spec fn is_heaviest_share(rate: F64, ratio: Ratio) -> Bool {
+  any weight in ratio.weights {
+    identical(rate, F64(weight) / F64(ratio.round_size))
+      and every other in ratio.weights { other <= weight }
   }
 }
 
@@ -76,25 +77,32 @@ fn credit(chances: [F64], actual: Int) -> F64 {
   1.0 / F64(chances.count(chance => chance >= best - tie_margin))
 }
 
-fn Watcher.new(take design: Design) -> Watcher {
+// The first block will have one of these sizes.
+fn Watcher.new(take ratio: Ratio, sizes: [Positive]) -> Watcher {
   var ends = Map<i128, F64>()
-  add_next_block(edit ends, design, 0, 1.0)
-  Watcher { counts: List.filled(design.weights.size, 0), design, seen: 0, ends }
+  add_next_block(edit ends, ratio, sizes, 0, 1.0)
+  Watcher { counts: List.filled(ratio.weights.size, 0), ratio, seen: 0, ends }
 }
 
 // Shares a probability among the ends of a block that starts after this round.
-fn add_next_block(edit ends: Map<i128, F64>, design: Design, start: i128, probability: F64) {
-  share = probability / F64(design.block_sizes.size)
-  for size in design.block_sizes {
-    ends.get_or_insert(start + size / design.round_size, 0.0) += share
+fn add_next_block(
+  edit ends: Map<i128, F64>,
+  ratio: Ratio,
+  sizes: [Positive],
+  start: i128,
+  probability: F64,
+) {
+  share = probability / F64(sizes.size)
+  for size in sizes {
+    ends.get_or_insert(start + size / ratio.round_size, 0.0) += share
   }
 }
 
 // The places that would be left if the block ended with this round, in all and for one group.
-fn Watcher.left(self, end: i128) -> i128 { end * @design.round_size - @seen }
+fn Watcher.left(self, end: i128) -> i128 { end * @ratio.round_size - @seen }
 
 fn Watcher.left_for(self, end: i128, group: Int) -> i128 {
-  end * @design.weights[group] - @counts[group]
+  end * @ratio.weights[group] - @counts[group]
 }
 
 fn Watcher.chance_if(self, end: i128, group: Int) -> F64 {
@@ -115,14 +123,15 @@ fn Watcher.is_sure_of(self, group: Int) -> Bool {
   @ends.all((end, _) => @left_for(end, group) == @left(end))
 }
 
-// Learns that the next place went to this group, which had been given this chance.
-fn Watcher.see(edit self, group: Int, chance: F64) {
+// Learns that the next place went to this group, which had been given this chance. If that ended
+// a block, the one after it will have one of these sizes.
+fn Watcher.see(edit self, group: Int, chance: F64, next_sizes: [Positive]) {
   var ends = Map<i128, F64>()
   for end, before in @ends {
     if @left_for(end, group) == 0 { continue }
     after = before * @chance_if(end, group) / chance
     if @left(end) == 1 {
-      add_next_block(edit ends, @design, end, after)
+      add_next_block(edit ends, @ratio, next_sizes, end, after)
     } else {
       ends.get_or_insert(end, 0.0) += after
     }

@@ -6,8 +6,8 @@ fn is_close(a: F64, b: F64) -> Bool { (a - b).abs() < 1e-9 }
 
 fn dealt(design: Design, count: Int, seed_number: Int) -> List<Int> {
   seed = Seed(secret(seed_number))
-  var dealer = Dealer(design, "all")
-  for _ in 0..count { _ = dealer.deal(seed) }
+  var dealer = Dealer(design.ratio, "all")
+  for _ in 0..count { _ = dealer.deal(design, seed) }
   dealer.groups()
 }
 
@@ -89,7 +89,7 @@ test "the watcher agrees with one who tries every way of cutting the history int
     each(([1, 1], [2, 4, 6]), ([2, 1], [3, 9]), ([1, 1], [4, 6]), ([3, 1, 2], [12, 6]))
   design = Design(plan_of(weights, sizes))
   history = dealt(design, 18, each(0..10))
-  var watcher = Watcher(design), guessed = 0.0, certain = 0
+  var watcher = Watcher(design.ratio, design.block_sizes), guessed = 0.0, certain = 0
   for at, actual in history {
     so_far = likelihood(weights, sizes, history[..at])
     chances = List.filled_by(
@@ -97,7 +97,7 @@ test "the watcher agrees with one who tries every way of cutting the history int
       group => likelihood(weights, sizes, history[..at] + [group]) / so_far,
     )
     for group, chance in watcher.chances() { expect is_close(chance, chances[group]) }
-    watcher.see(actual, watcher.chances()[actual])
+    watcher.see(actual, watcher.chances()[actual], design.block_sizes)
 
     if chances.all(chance => chance < chances[actual] + 1e-9) {
       guessed += 1.0 / F64(chances.count(chance => is_close(chance, chances[actual])))
@@ -113,13 +113,13 @@ test "the watcher agrees with one who tries every way of cutting the history int
 // watcher's odds. Each band has over 1,000 cases, so its standard deviation is below 0.016.
 test "groups come up as often as the watcher expects" {
   design = Design(plan_of([2, 1], [3, 6, 9]))
-  var watcher = Watcher(design), cases = [0; 3], surplus = [0.0; 3]
+  var watcher = Watcher(design.ratio, design.block_sizes), cases = [0; 3], surplus = [0.0; 3]
   for group in dealt(design, 20_000, 0) {
     chances = watcher.chances()
     band = if chances[0] < 0.6 { 0 } else if chances[0] < 0.75 { 1 } else { 2 }
     cases[band] += 1
     surplus[band] += (if group == 0 { 1.0 } else { 0.0 }) - chances[0]
-    watcher.see(group, chances[group])
+    watcher.see(group, chances[group], design.block_sizes)
   }
 
   for band in 0..3 {

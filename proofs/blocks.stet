@@ -23,7 +23,7 @@ spec fn shows_place(shown: Trace, place: Place, plan: Plan) -> Bool {
 proof fn traces_keep_block_rules(trial: Trial, traces: [Trace], category: Text) {
   require trial.plan.categories.has(category), traces.size == trial.entries.size
   require every at, entry in trial.entries.values() { is_trace_of(traces[at], entry) }
-  claim fills_blocks_in_order(traces_in(traces, category), trial.plan)
+  claim fills_blocks_in_order(traces_in(traces, category))
   claim has_exact_ratio(traces_in(traces, category), trial.plan)
 
   category_shows_its_places(traces, trial.entries.values(), trial.plan, category)
@@ -46,13 +46,13 @@ proof fn category_shows_its_places(traces: [Trace], entries: [Entry], plan: Plan
 }
 
 proof fn order_carries_over(run: [Trace], dealer: Dealer, plan: Plan) {
-  require shows_places(run, dealer.places, plan), dealer.design.follows(plan)
-  claim fills_blocks_in_order(run, plan)
+  require shows_places(run, dealer.places, plan)
+  claim fills_blocks_in_order(run)
 }
 
 proof fn ratio_carries_over(run: [Trace], dealer: Dealer, plan: Plan) {
   require shows_places(run, dealer.places, plan)
-  require dealer.design.follows(plan), plan.has_distinct_names()
+  require dealer.ratio.follows(plan), plan.has_distinct_names()
   claim has_exact_ratio(run, plan)
 
   prove every at in 0..run.size, group in 0..plan.groups.size {
@@ -65,7 +65,7 @@ proof fn ratio_carries_over(run: [Trace], dealer: Dealer, plan: Plan) {
     names_count_as_indexes(run, dealer.places, plan, run[at].block, group)
     if run[at].position == run[at].block_size {
       share_is_declared(
-        dealer.design,
+        dealer.ratio,
         plan,
         group,
         in_block(dealer.places, run[at].block, group),
@@ -87,12 +87,12 @@ proof fn names_count_as_indexes(run: [Trace], places: [Place], plan: Plan, block
 }
 
 // A share of the ratio in lowest terms is the same share of the ratio that was declared.
-proof fn share_is_declared(design: Design, plan: Plan, group: Int, count: Int, size: Int) {
-  require design.follows(plan), 0 <= group < plan.groups.size
-  require count * design.round_size == size * design.weights[group]
+proof fn share_is_declared(ratio: Ratio, plan: Plan, group: Int, count: Int, size: Int) {
+  require ratio.follows(plan), 0 <= group < plan.groups.size
+  require count * ratio.round_size == size * ratio.weights[group]
   claim count * plan.total_weight() == size * plan.groups[group].weight
 
-  totals_scale(plan.groups, design.weights, design.weights[0], plan.groups[0].weight)
+  totals_scale(plan.groups, ratio.weights, ratio.weights[0], plan.groups[0].weight)
 }
 
 proof fn totals_scale(groups: [Group], weights: [Int], a: Int, b: Int) {
