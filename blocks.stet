@@ -5,6 +5,7 @@ pub module
 
 part proofs/blocks
 
+import ./amendment { categories_after }
 import ./audit { begins_allowed_blocks, fills_blocks_in_order, has_exact_ratio, traces_in }
 import ./balance
 import ./dealer { Dealer, Place, comes_next, has_drawn_size, in_block }
@@ -25,6 +26,9 @@ pub type Balance = balance.Balance
 pub type Tally = balance.Tally
 pub type Fraction = fraction.Fraction
 pub type Guessability = watcher.Guessability
+pub type Change = amendment.Change
+pub type Amendment = amendment.Amendment
+pub type AmendmentRefusal = amendment.AmendmentRefusal
 pub type Trace = record.Trace
 pub type RestoreError = record.RestoreError
 
@@ -55,7 +59,11 @@ type Entry { assignment: Assignment, place: Place }
 // A trial is `unique` because a copy would deal the same places again, and what was assigned on it
 // would never be recorded. Stet would otherwise make one unasked, such as for a getter's result.
 pub unique type Trial {
+  // The plan that's now in force.
   pub readonly plan: Plan,
+  pub readonly starting_plan: Plan,
+  // In the order that they were made.
+  pub readonly amendments: List<Amendment>,
   seed: Seed,
   design: Design,
   // By category, in the plan's order.
@@ -75,6 +83,13 @@ pub unique type Trial {
     dealer.ratio == @design.ratio
       and dealer.category == category
       and dealer.latest_rounds() <= @design.most_rounds()
+  }
+
+  // The plan in force is the starting plan, as amended.
+  claim @plan.groups == @starting_plan.groups
+  claim @plan.categories == categories_after(@starting_plan, @amendments)
+  claim every at, made in @amendments {
+    made.number == at + 1 and made.after_subjects <= @entries.size
   }
 
   // A category's subjects have just the places that were dealt for it, in the same order.
@@ -129,6 +144,13 @@ pub unique type Trial {
     }
   }
 
+  // No call changes anyone's assignment or place, the starting plan or an earlier amendment.
+  claim every pub method {
+    (old @entries).values().is_prefix_of(@entries.values())
+      and @starting_plan == old @starting_plan
+      and (old @amendments).is_prefix_of(@amendments)
+  }
+
 spec fn places_in(entries: [Entry], category: Text) -> [Place] {
   entries.filter(entry => entry.assignment.category == category).map(entry => entry.place)
 }
@@ -172,6 +194,8 @@ fn Trial.empty(take plan: Plan, secret: [u8]) -> Trial fails PlanError | ShortSe
 
   Trial {
     plan,
+    starting_plan: plan,
+    amendments: [],
     seed: Seed(secret),
     design,
     dealers,
@@ -223,7 +247,10 @@ pub fn Trial.assign(edit self, subject: Str, category: Str) -> Assignment fails 
   claim every other: Text { other == subject or @find(other) == (old self).find(other) }
   claim (old @entries).values().is_prefix_of(@entries.values())
   claim @entries.size == old @entries.size + Int(succeeds and not (old @entries).has(subject))
-  claim identical((@plan, @seed, @withdrawn), old (@plan, @seed, @withdrawn))
+  claim identical(
+    (@plan, @amendments, @seed, @withdrawn),
+    old (@plan, @amendments, @seed, @withdrawn),
+  )
 
   if @find(subject) is some(original) { return original }
   if @earliest.get(ids.folded(subject)) is some(on_record) { fail :alike_subject(on_record) }
@@ -285,9 +312,49 @@ pub fn Trial.has_withdrawn(self, subject: Str) -> Bool {
 
 pub spec fn Trial.same_but_for_withdrawals(self, other: Trial) -> Bool {
   identical((@plan, @seed, @design), (other.plan, other.seed, other.design))
+    and identical((@starting_plan, @amendments), (other.starting_plan, other.amendments))
     and identical(@dealers, other.dealers)
     and identical(@entries, other.entries)
     and identical(@earliest, other.earliest)
+}
+
+// Changes the plan from now on, and records why. Nobody's assignment changes, and nor does any
+// block that has begun.
+pub fn Trial.amend(edit self, change: Change, reason: Str) -> Amendment fails AmendmentRefusal {
+  claim fails == (reason.is_blank() or not (old self).allows(change))
+  claim (fails AmendmentRefusal.blank_reason) == reason.is_blank()
+  claim if succeeds {
+    result.number == old @amendments.size + 1
+      and result.change == change
+      and result.reason == reason
+      and result.after_subjects == @entries.size
+      and @amendments == old @amendments + [result]
+  } else {
+    identical(self, old self)
+  }
+
+  claim identical((@seed, @entries, @withdrawn), old (@seed, @entries, @withdrawn))
+  claim every category, dealer in old @dealers { identical(@dealers[category], dealer) }
+
+  if reason.is_blank() { fail :blank_reason }
+  match change {
+    :add_category(name) => {
+      if name.is_blank() { fail :blank_category }
+      if @dealers.has(name) { fail :existing_category(name) }
+      @plan.categories.push(name)
+      @dealers[name] = Dealer(@design.ratio, name)
+    }
+  }
+
+  made = Amendment { number: @amendments.size + 1, change, reason, after_subjects: @entries.size }
+  @amendments.push(made)
+  made
+}
+
+spec fn Trial.allows(self, change: Change) -> Bool {
+  match change {
+    :add_category(name) => not name.is_blank() and not @plan.categories.has(name)
+  }
 }
 
 // Returns where a subject's assignment came from, or none if it has none. A trace says where its
@@ -454,16 +521,18 @@ pub fn Trial.overall_guessability(self) -> Guessability {
   watcher.score(@design, histories)
 }
 
-// Returns the plan and every trace as JSON, for `restore`. The secret isn't in it, but the blocks
-// are, so keep it from anyone who enrolls subjects.
+// Returns the starting plan, every trace and every amendment as JSON, for `restore`. The secret
+// isn't in it, but the blocks are, so keep it from anyone who enrolls subjects.
 pub fn Trial.save(self) -> Text {
-  claim record.read(result, @seed).plan == @plan and record.read(result, @seed).traces == @traces()
+  claim record.read(result, @seed).plan == @starting_plan
+    and record.read(result, @seed).traces == @traces()
+    and record.read(result, @seed).amendments == @amendments
 
-  record.write(@plan, @traces(), @seed)
+  record.write(@starting_plan, @traces(), @amendments, @seed)
 }
 
-// Brings back a saved trial, which then goes on as if it had never stopped. Every assignment is
-// dealt again and compared with the record, so this is also how to audit one.
+// Brings back a saved trial, which then goes on as if it had never stopped. Every assignment and
+// amendment is made again and compared with the record, so this is also how to audit one.
 pub fn Trial.restore(saved: [u8], secret: [u8]) -> Trial fails RestoreError | ShortSeed {
   claim if succeeds {
     result.seed.is_from(secret) and result.is_as_recorded(record.read(saved, Seed(secret)))
@@ -476,11 +545,13 @@ pub fn Trial.restore(saved: [u8], secret: [u8]) -> Trial fails RestoreError | Sh
   }
 
   for at, expected in found.traces {
-    invariant trial.plan == recorded.plan
+    invariant trial.starting_plan == recorded.plan
       and trial.seed.is_from(secret)
       and trial.entries.size == at
     invariant trial.has_traces(recorded.traces[..at])
+    invariant trial.amendments.is_prefix_of(recorded.amendments)
 
+    trial.replay_due(found.amendments)
     differs = RestoreError.replay_differs(at + 1)
     if trial.entries.has(expected.subject) { fail differs }
     {
@@ -494,11 +565,27 @@ pub fn Trial.restore(saved: [u8], secret: [u8]) -> Trial fails RestoreError | Sh
     if trial.trace_of(expected.subject) != expected { fail differs }
   }
 
+  trial.replay_due(found.amendments)
+  if trial.amendments.size < found.amendments.size {
+    fail RestoreError.impossible_amendment(trial.amendments.size + 1)
+  }
+
   trial
 }
 
+// Makes those of a record's amendments that are still to be made before the next subject arrives.
+fn Trial.replay_due(edit self, recorded: [Amendment]) fails RestoreError {
+  for at in @amendments.size..recorded.size {
+    expected = recorded[at]
+    if expected.after_subjects > @entries.size { return }
+    impossible = RestoreError.impossible_amendment(at + 1)
+    made = @amend(expected.change, expected.reason) catch _ { fail impossible }
+    if made != expected { fail impossible }
+  }
+}
+
 spec fn Trial.is_as_recorded(self, found: record.Record) -> Bool {
-  @plan == found.plan and @has_traces(found.traces)
+  @starting_plan == found.plan and @amendments == found.amendments and @has_traces(found.traces)
 }
 
 spec fn Trial.has_traces(self, traces: [Trace]) -> Bool {

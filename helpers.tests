@@ -21,5 +21,5 @@ pub fn secret(number: Int = 0) -> List<u8> { concat(["a seed for tests, number {
 // A trial with no subjects. If its secret is too long for a new trial, it's a restored one.
 pub fn empty_trial(plan: Plan, key: [u8]) -> Trial {
   if key.size <= 64 { return Trial.new(plan, key) }
-  Trial.restore(record.write(plan, [], Seed(key)), key)
+  Trial.restore(record.write(plan, [], [], Seed(key)), key)
 }

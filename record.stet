@@ -3,6 +3,7 @@
 part proofs/record
 
 import json { Json }
+import ./amendment { Amendment, Change }
 import ./design { Group, Plan }
 import ./seed { Seed }
 
@@ -19,11 +20,19 @@ pub data Trace {
   has_withdrawn: Bool,
 }
 
-pub data Record { plan: Plan, traces: List<Trace>, seal: Text }
+pub data Record { plan: Plan, traces: List<Trace>, amendments: List<Amendment> = [], seal: Text }
 
-Record is Json { is_saved = true }
+// A trial that was never amended is saved with no "amendments", as it was before there were any.
+Record is Json {
+  is_saved = true
+  omits_defaults = true
+}
 
-pub type RestoreError = unreadable(Text) | seal_mismatch | replay_differs(Int)
+pub type RestoreError =
+  | unreadable(Text)
+  | seal_mismatch
+  | replay_differs(Int)
+  | impossible_amendment(Int)
 
 RestoreError is Shown {
   fn text(self) -> Text {
@@ -31,19 +40,26 @@ RestoreError is Shown {
       :unreadable(reason) => "the record can't be read: {reason}"
       :seal_mismatch => "the seed isn't this trial's, or the record has been altered"
       :replay_differs(number) => "assignment {number} isn't the one that the plan and the seed give"
+      :impossible_amendment(number) => "amendment {number} couldn't have been made as it's recorded"
     }
   }
 }
 
-pub fn write(take plan: Plan, take traces: List<Trace>, seed: Seed) -> Text {
+pub fn write(
+  take plan: Plan,
+  take traces: List<Trace>,
+  take amendments: List<Amendment>,
+  seed: Seed,
+) -> Text {
   claim json.spells(result, Record {
     plan: old plan,
     traces: old traces,
-    seal: seed.seal(sealed_text(old plan, old traces)),
+    amendments: old amendments,
+    seal: seed.seal(sealed_text(old plan, old traces, old amendments)),
   })
 
-  seal = seed.seal(sealed_text(plan, traces))
-  json.encode(Record { plan, traces, seal })
+  seal = seed.seal(sealed_text(plan, traces, amendments))
+  json.encode(Record { plan, traces, amendments, seal })
 }
 
 // Reads a record, and checks that it's just what was written with this seed. A replay alone
@@ -59,15 +75,15 @@ pub fn read(saved: [u8], seed: Seed) -> Record fails RestoreError {
 }
 
 pub fn Record.is_sealed_by(self, seed: Seed) -> Bool {
-  claim result == (@seal == seed.seal(sealed_text(@plan, @traces)))
+  claim result == (@seal == seed.seal(sealed_text(@plan, @traces, @amendments)))
 
-  seed.is_seal_of(@seal, sealed_text(@plan, @traces))
+  seed.is_seal_of(@seal, sealed_text(@plan, @traces, @amendments))
 }
 
 // Spells out all that a record says. It isn't the JSON, which may be reformatted without harm.
 // Each name follows its length, so no two records have the same text.
-fn sealed_text(plan: Plan, traces: [Trace]) -> Text {
-  claim result == spelled(plan, traces)
+fn sealed_text(plan: Plan, traces: [Trace], amendments: [Amendment]) -> Text {
+  claim result == spelled(plan, traces, amendments)
 
   var text = ""
   for at, group in plan.groups {
@@ -99,7 +115,23 @@ fn sealed_text(plan: Plan, traces: [Trace]) -> Text {
     text.add("{each.has_withdrawn}\n")
   }
 
+  spec subjects = text
+  for at, each in amendments {
+    invariant text == subjects + amendments[..at].flat_map(amendment_line)
+
+    text.add("amendment {each.number} {each.after_subjects} ")
+    text.add("{with_length(change_text(each.change))} {with_length(each.reason)}\n")
+  }
+
   text
+}
+
+fn change_text(change: Change) -> Text {
+  claim result == spelled_change(change)
+
+  match change {
+    :add_category(name) => "add {name}"
+  }
 }
 
 fn with_length(name: Str) -> Text {
@@ -110,8 +142,9 @@ fn with_length(name: Str) -> Text {
 
 // No two records have the same sealed text, so a seal covers every part of its record.
 pub proof fn seal_covers_everything(one: Record, other: Record) {
-  claim if sealed_text(one.plan, one.traces) == sealed_text(other.plan, other.traces) {
-    one.plan == other.plan and one.traces == other.traces
+  claim if sealed_text(one.plan, one.traces, one.amendments)
+      == sealed_text(other.plan, other.traces, other.amendments) {
+    one.plan == other.plan and one.traces == other.traces and one.amendments == other.amendments
   } by {
     spellings_differ(one, other)
   }

@@ -2,11 +2,12 @@
 
 part of record
 
-spec fn spelled(plan: Plan, traces: [Trace]) -> List<u8> {
+spec fn spelled(plan: Plan, traces: [Trace], amendments: [Amendment]) -> List<u8> {
   plan.groups.flat_map(group_line)
     + plan.block_sizes.flat_map(size_line)
     + plan.categories.flat_map(category_line)
     + traces.flat_map(trace_line)
+    + amendments.flat_map(amendment_line)
 }
 
 spec fn named(name: [u8]) -> List<u8> { signed_decimal(name.size) + [':'] + name }
@@ -40,6 +41,29 @@ spec fn trace_line(each: Trace) -> List<u8> {
     + signed_decimal(each.position)
     + [' ']
     + (if each.has_withdrawn { "true\n" } else { "false\n" }).bytes
+}
+
+spec fn amendment_line(each: Amendment) -> List<u8> {
+  opaque
+
+  claim opens(result, 'a', 'm')
+
+  "amendment ".bytes
+    + signed_decimal(each.number)
+    + [' ']
+    + signed_decimal(each.after_subjects)
+    + [' ']
+    + named(spelled_change(each.change))
+    + [' ']
+    + named(each.reason)
+    + ['\n']
+}
+
+spec fn spelled_change(change: Change) -> List<u8> {
+  opaque
+  match change {
+    :add_category(name) => "add ".bytes + name.bytes
+  }
 }
 
 // A number ends at the first byte that can't be part of one.
@@ -183,29 +207,29 @@ proof fn section_opens<T: Exact>(
 }
 
 // What follows a record's groups, its sizes and its categories.
-spec fn after_groups(plan: Plan, traces: [Trace]) -> List<u8> {
-  plan.block_sizes.flat_map(size_line) + after_sizes(plan, traces)
+spec fn after_groups(plan: Plan, traces: [Trace], amendments: [Amendment]) -> List<u8> {
+  plan.block_sizes.flat_map(size_line) + after_sizes(plan, traces, amendments)
 }
 
-spec fn after_sizes(plan: Plan, traces: [Trace]) -> List<u8> {
+spec fn after_sizes(plan: Plan, traces: [Trace], amendments: [Amendment]) -> List<u8> {
   plan.categories.flat_map(category_line) + traces.flat_map(trace_line)
 }
 
-proof fn sections_follow(plan: Plan, traces: [Trace]) {
+proof fn sections_follow(plan: Plan, traces: [Trace], amendments: [Amendment]) {
   spec last = traces.flat_map(trace_line)
-  claim not opens(after_groups(plan, traces), 'g', 'r')
-  claim not opens(after_sizes(plan, traces), 's', 'i') and not opens(last, 'c', 'a')
+  claim not opens(after_groups(plan, traces, amendments), 'g', 'r')
+  claim not opens(after_sizes(plan, traces, amendments), 's', 'i') and not opens(last, 'c', 'a')
 
   section_opens(traces, trace_line, 's', 'u', [])
   section_opens(plan.categories, category_line, 'c', 'a', last)
 }
 
 proof fn spellings_differ(a: Record, b: Record) {
-  require spelled(a.plan, a.traces) == spelled(b.plan, b.traces)
+  require spelled(a.plan, a.traces, a.amendments) == spelled(b.plan, b.traces, b.amendments)
   claim a.plan == b.plan and a.traces == b.traces
 
-  sections_follow(a.plan, a.traces)
-  sections_follow(b.plan, b.traces)
+  sections_follow(a.plan, a.traces, a.amendments)
+  sections_follow(b.plan, b.traces, b.amendments)
   prove every x in a.plan.groups, y in b.plan.groups {
     if overlap(group_line(x), group_line(y)) { x == y }
   } by {
@@ -218,8 +242,8 @@ proof fn spellings_differ(a: Record, b: Record) {
     group_line,
     'g',
     'r',
-    after_groups(a.plan, a.traces),
-    after_groups(b.plan, b.traces),
+    after_groups(a.plan, a.traces, a.amendments),
+    after_groups(b.plan, b.traces, b.amendments),
   )
   prove every x in a.plan.block_sizes, y in b.plan.block_sizes {
     if overlap(size_line(x), size_line(y)) { x == y }
@@ -233,8 +257,8 @@ proof fn spellings_differ(a: Record, b: Record) {
     size_line,
     's',
     'i',
-    after_sizes(a.plan, a.traces),
-    after_sizes(b.plan, b.traces),
+    after_sizes(a.plan, a.traces, a.amendments),
+    after_sizes(b.plan, b.traces, b.amendments),
   )
   prove every x in a.plan.categories, y in b.plan.categories {
     if overlap(category_line(x), category_line(y)) { x == y }

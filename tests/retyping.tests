@@ -78,6 +78,19 @@ test "a running trial with alike ids and a long secret goes on" {
   expect Trial.restore(trial.save(), long_key).traces() == trial.traces()
 }
 
+test "a trial that was saved before there were amendments can be amended" {
+  long_key = key.repeat(4) + "0"
+  restarts = each(false, true)
+  var trial = Trial.restore(with_alike_ids, long_key)
+  _ = trial.amend(:add_category("Hull"), "protocol 2")
+  if restarts { trial = Trial.restore(trial.save(), long_key) }
+  expect trial.assign(" P01", "Hull") fails :alike_subject("P01")
+  told = trial.assign("P02", "Hull")
+  expect told.group == "B" and told.number == 4
+  if restarts { trial = Trial.restore(trial.save(), long_key) }
+  expect trial.tell("P03") == "A5"
+}
+
 // One of four people's ids, as somebody might type it.
 type Typed { person: Person, is_capital: Bool, before: Space, after: Space }
 type Person = Int where 0 <= it < 4
@@ -104,7 +117,7 @@ test "a record with any alike ids goes on, and only new people get places" (
   }
 
   renamed = numbered.traces().map(each => Trace { ..each, subject: placed[each.number - 1].id() })
-  var trial = Trial.restore(record.write(numbered.plan, renamed, Seed(key)), key)
+  var trial = Trial.restore(record.write(numbered.plan, renamed, [], Seed(key)), key)
   for typed in on_record + arrivals {
     if placed.find(typed) is some(at) {
       expect trial.tell(typed.id()) == numbered.tell("{at + 1}")

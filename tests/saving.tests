@@ -94,7 +94,7 @@ test "even the seed's holder can't seal an assignment that wasn't dealt" {
     else => traces[1] = traces[0]
   }
 
-  forged = record.write(trial.plan, traces, Seed(secret()))
+  forged = record.write(trial.plan, traces, [], Seed(secret()))
   expect Trial.restore(forged, secret()) fails :replay_differs(2)
 }
 
@@ -135,12 +135,12 @@ test "a long record's replay is checked to its end" {
   trial = trial_of(1200)
   var traces = trial.traces()
   traces[1199].block += 1
-  forged = record.write(trial.plan, traces, Seed(secret()))
+  forged = record.write(trial.plan, traces, [], Seed(secret()))
   expect Trial.restore(forged, secret()) fails :replay_differs(1200)
 }
 
 test "a sealed record with an unsound plan is refused" {
-  forged = record.write(plan_of([2, 1], [4]), [], Seed(secret()))
+  forged = record.write(plan_of([2, 1], [4]), [], [], Seed(secret()))
   expect Trial.restore(forged, secret()) fails :unreadable(
     "a block of 4 can't hold the exact ratio"
   )
