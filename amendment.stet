@@ -2,7 +2,7 @@
 
 import ./design { Plan }
 
-pub type Change = add_category(Text)
+pub type Change = add_category(Text) | close_category(Text) | reopen_category(Text)
 
 pub data Amendment {
   // Counts the trial's amendments from 1.
@@ -13,7 +13,13 @@ pub data Amendment {
   after_subjects: Int,
 }
 
-pub type AmendmentRefusal = blank_reason | blank_category | existing_category(Text)
+pub type AmendmentRefusal =
+  | blank_reason
+  | blank_category
+  | existing_category(Text)
+  | unknown_category(Text)
+  | already_closed(Text)
+  | already_open(Text)
 
 AmendmentRefusal is Shown {
   fn text(self) -> Text {
@@ -21,6 +27,9 @@ AmendmentRefusal is Shown {
       :blank_reason => "an amendment needs a reason"
       :blank_category => "a category can't have a blank name"
       :existing_category(name) => "the plan already has the category \"{name}\""
+      :unknown_category(name) => "the plan has no category \"{name}\""
+      :already_closed(name) => "the category \"{name}\" is already closed"
+      :already_open(name) => "the category \"{name}\" is already open"
     }
   }
 }
@@ -34,4 +43,13 @@ pub spec fn categories_after(start: Plan, amendments: [Amendment]) -> [Text] {
   last = amendments.last() else return start.categories
   earlier = categories_after(start, amendments[..amendments.size - 1])
   if last.change is :add_category(name) { earlier + [name] } else { earlier }
+}
+
+pub spec fn is_open_after(category: Text, start: Plan, amendments: [Amendment]) -> Bool {
+  last = amendments.last() else return start.categories.has(category)
+  match last.change {
+    :add_category(name) | :reopen_category(name) if name == category => true
+    :close_category(name) if name == category => false
+    else => is_open_after(category, start, amendments[..amendments.size - 1])
+  }
 }

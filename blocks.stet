@@ -5,7 +5,7 @@ pub module
 
 part proofs/blocks
 
-import ./amendment { categories_after }
+import ./amendment { categories_after, is_open_after, made_before }
 import ./audit { begins_allowed_blocks, fills_blocks_in_order, has_exact_ratio, traces_in }
 import ./balance
 import ./dealer { Dealer, Place, comes_next, has_drawn_size, in_block }
@@ -41,6 +41,7 @@ pub type Refusal =
   // Holds the id on record that the new one is alike to, or the earliest if there are several.
   | alike_subject(Text)
   | unknown_category(Text)
+  | closed_category(Text)
   | unknown_subject(Text)
 
 Refusal is Shown {
@@ -49,6 +50,7 @@ Refusal is Shown {
       :blank_subject => "a subject can't be blank"
       :alike_subject(on_record) => "the id is too like \"{on_record}\", which is already on record"
       :unknown_category(name) => "the plan has no category \"{name}\""
+      :closed_category(name) => "the category \"{name}\" is closed"
       :unknown_subject(subject) => "the subject \"{subject}\" has no assignment"
     }
   }
@@ -68,6 +70,8 @@ pub unique type Trial {
   design: Design,
   // By category, in the plan's order.
   dealers: Map<Text, Dealer>,
+  // The categories that take no new subjects for now.
+  closed: Set<Text>,
   // By subject, in order of arrival.
   entries: Map<Text, Entry>,
   // The earliest subject with each folded id, so that finding an alike one takes no search.
@@ -88,6 +92,12 @@ pub unique type Trial {
   // The plan in force is the starting plan, as amended.
   claim @plan.groups == @starting_plan.groups
   claim @plan.categories == categories_after(@starting_plan, @amendments)
+  claim every category in @closed { @dealers.has(category) }
+  claim every category: Text {
+    is_open_after(category, @starting_plan, @amendments)
+      == (@dealers.has(category) and not @closed.has(category))
+  }
+
   claim every at, made in @amendments {
     made.number == at + 1 and made.after_subjects <= @entries.size
   }
@@ -112,6 +122,15 @@ pub unique type Trial {
       and @dealers.has(entry.assignment.category)
       and 0 <= entry.place.group < @plan.groups.size
       and entry.assignment.group == @plan.groups[entry.place.group].name
+  }
+
+  // Each subject's category was open when it arrived.
+  claim every _, entry in @entries {
+    is_open_after(
+      entry.assignment.category,
+      @starting_plan,
+      made_before(entry.assignment.number, @amendments),
+    )
   }
 
   // Arrivals are numbered from 1, in order.
@@ -199,6 +218,7 @@ fn Trial.empty(take plan: Plan, secret: [u8]) -> Trial fails PlanError | ShortSe
     seed: Seed(secret),
     design,
     dealers,
+    closed: Set(),
     entries: Map(),
     earliest: Map(),
     withdrawn: Set(),
@@ -236,7 +256,7 @@ pub fn Trial.assign(edit self, subject: Str, category: Str) -> Assignment fails 
   } else if any other, _ in old @entries { are_alike(subject, other) } {
     fails Refusal.alike_subject(named) and (old self).is_earliest_alike(named, subject)
   } else {
-    fails == (subject.is_blank() or not @plan.categories.has(category))
+    fails == (subject.is_blank() or not @plan.categories.has(category) or @closed.has(category))
       and not fails Refusal.alike_subject(_)
       and if succeeds {
         result.category == category and result.number == old @entries.size + 1
@@ -269,6 +289,7 @@ fn Trial.give_place(edit self, subject: Str, category: Str) -> Assignment fails 
 
   if subject.is_blank() { fail :blank_subject }
   edit dealer = @dealers.get(category) else fail :unknown_category(category)
+  if @closed.has(category) { fail :closed_category(category) }
   place = dealer.deal(@design, @seed)
   group = @plan.groups[place.group].name
   assignment = Assignment { number: @entries.size + 1, subject, category, group }
@@ -314,6 +335,7 @@ pub spec fn Trial.same_but_for_withdrawals(self, other: Trial) -> Bool {
   identical((@plan, @seed, @design), (other.plan, other.seed, other.design))
     and identical((@starting_plan, @amendments), (other.starting_plan, other.amendments))
     and identical(@dealers, other.dealers)
+    and identical(@closed, other.closed)
     and identical(@entries, other.entries)
     and identical(@earliest, other.earliest)
 }
@@ -344,6 +366,14 @@ pub fn Trial.amend(edit self, change: Change, reason: Str) -> Amendment fails Am
       @plan.categories.push(name)
       @dealers[name] = Dealer(@design.ratio, name)
     }
+    :close_category(name) => {
+      if not @dealers.has(name) { fail :unknown_category(name) }
+      if not @closed.add(name) { fail :already_closed(name) }
+    }
+    :reopen_category(name) => {
+      if not @dealers.has(name) { fail :unknown_category(name) }
+      if not @closed.swap_remove(name) { fail :already_open(name) }
+    }
   }
 
   made = Amendment { number: @amendments.size + 1, change, reason, after_subjects: @entries.size }
@@ -354,7 +384,20 @@ pub fn Trial.amend(edit self, change: Change, reason: Str) -> Amendment fails Am
 spec fn Trial.allows(self, change: Change) -> Bool {
   match change {
     :add_category(name) => not name.is_blank() and not @plan.categories.has(name)
+    :close_category(name) => @plan.categories.has(name) and not @closed.has(name)
+    :reopen_category(name) => @closed.has(name)
   }
+}
+
+// Returns whether a category takes new subjects.
+pub fn Trial.is_open(self, category: Str) -> Bool fails Refusal {
+  claim fails == not @plan.categories.has(category)
+  claim if succeeds {
+    result == is_open_after(category, @starting_plan, @amendments)
+  }
+
+  if not @dealers.has(category) { fail :unknown_category(category) }
+  not @closed.has(category)
 }
 
 // Returns where a subject's assignment came from, or none if it has none. A trace says where its

@@ -131,6 +131,8 @@ fn change_text(change: Change) -> Text {
 
   match change {
     :add_category(name) => "add {name}"
+    :close_category(name) => "close {name}"
+    :reopen_category(name) => "reopen {name}"
   }
 }
 

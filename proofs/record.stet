@@ -63,6 +63,8 @@ spec fn spelled_change(change: Change) -> List<u8> {
   opaque
   match change {
     :add_category(name) => "add ".bytes + name.bytes
+    :close_category(name) => "close ".bytes + name.bytes
+    :reopen_category(name) => "reopen ".bytes + name.bytes
   }
 }
 
