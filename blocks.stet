@@ -8,7 +8,7 @@ part proofs/blocks
 import ./amendment { categories_after, is_open_after, made_before }
 import ./audit { begins_allowed_blocks, fills_blocks_in_order, has_exact_ratio, traces_in }
 import ./balance
-import ./dealer { Dealer, Place, comes_next, has_drawn_size, in_block }
+import ./dealer { Dealer, Outcome, Place, comes_next, has_drawn_size, in_block }
 import ./design { Design, Ratio }
 import ./fraction
 import ./ids { are_alike }
@@ -86,7 +86,7 @@ pub unique type Trial {
   claim every category, dealer in @dealers {
     dealer.ratio == @design.ratio
       and dealer.category == category
-      and dealer.latest_rounds() <= @design.most_rounds()
+      and dealer.latest_rounds() <= @design.most_rounds
   }
 
   // The plan in force is the starting plan, as amended.
@@ -464,7 +464,7 @@ pub fn Trial.balance(self, category: Str) -> Balance fails Refusal {
   claim if succeeds { balance.measures_its_tallies(result, @design.ratio.weights) }
   claim if succeeds {
     result.imbalance.is_at_most(result.worst_possible)
-      and result.worst_possible == @design.most_rounds()
+      and result.worst_possible == @design.most_rounds
       and is_imbalance(result.imbalance, @dealers[category].counts, @design.ratio.weights)
   }
 
@@ -482,11 +482,7 @@ pub fn Trial.balance(self, category: Str) -> Balance fails Refusal {
   withdrawn =
     List.filled_by(dealer.counts.size, group => @withdrawn_counts.get((category, group)) else 0)
   balance.of_counts(
-    @plan.groups,
-    @design.ratio.weights,
-    dealer.counts,
-    withdrawn,
-    @design.most_rounds(),
+    @plan.groups, @design.ratio.weights, dealer.counts, withdrawn, @design.most_rounds,
   )
 }
 
@@ -494,7 +490,7 @@ pub fn Trial.balance(self, category: Str) -> Balance fails Refusal {
 // worst possible is that of one category, times the number of categories.
 pub fn Trial.overall_balance(self) -> Balance {
   claim result.imbalance.is_at_most(result.worst_possible)
-  claim result.worst_possible == @design.most_rounds() * @plan.categories.size
+  claim result.worst_possible == @design.most_rounds * @plan.categories.size
   claim balance.measures_its_tallies(result, @design.ratio.weights)
   claim every group, tally in result.tallies {
     tally.group == @plan.groups[group].name
@@ -505,7 +501,7 @@ pub fn Trial.overall_balance(self) -> Balance {
   var assigned = List.filled(@plan.groups.size, 0)
   for at, category in @plan.categories {
     invariant assigned.size == @plan.groups.size
-    invariant is_within(@design.most_rounds() * at, assigned, @design.ratio.weights)
+    invariant is_within(@design.most_rounds * at, assigned, @design.ratio.weights)
     invariant every group, count in assigned {
       count == assigned_among(@entries.values(), @plan.categories[..at], group)
     }
@@ -514,9 +510,9 @@ pub fn Trial.overall_balance(self) -> Balance {
     counts = @dealers[category].counts
     assigned = List.filled_by(counts.size, group => assigned[group] + counts[group])
     proof bounds_add(
-      @design.most_rounds() * at,
+      @design.most_rounds * at,
       before,
-      @design.most_rounds(),
+      @design.most_rounds,
       counts,
       assigned,
       @design.ratio.weights,
@@ -527,7 +523,7 @@ pub fn Trial.overall_balance(self) -> Balance {
 
   proof categories_cover_everyone(self)
   withdrawn = totals_by_group(@withdrawn_counts, @plan.groups.size)
-  worst_possible = i128(@design.most_rounds()) * @plan.categories.size
+  worst_possible = i128(@design.most_rounds) * @plan.categories.size
   balance.of_counts(@plan.groups, @design.ratio.weights, assigned, withdrawn, worst_possible)
 }
 
@@ -551,7 +547,7 @@ pub fn Trial.guessability(self, category: Str) -> Guessability fails Refusal {
   }
 
   dealer = @dealers.get(category) else fail :unknown_category(category)
-  watcher.score(@design, [dealer.groups()])
+  watcher.score(@design, [dealer.history()])
 }
 
 // Reports the same for all categories together, for a watcher who knows each arrival's category.
@@ -559,7 +555,7 @@ pub fn Trial.overall_guessability(self) -> Guessability {
   claim result.assignments == @entries.size and 0 <= result.certain <= result.assignments
   claim watcher.is_heaviest_share(result.blind_rate, @design.ratio)
 
-  histories = @dealers.map((_, dealer) => dealer.groups())
+  histories = @dealers.map((_, dealer) => dealer.history())
   proof sum_same_lengths(histories, @dealers.values())
   watcher.score(@design, histories)
 }

@@ -11,7 +11,18 @@ import ./seed { Seed }
 
 // A place that has been dealt. The group is an index into the plan's groups, while blocks and the
 // positions in them are numbered from 1.
-pub data Place { group: Int, block: Int, block_size: Int, position: Int }
+pub data Place {
+  group: Int,
+  block: Int,
+  block_size: Int,
+  position: Int,
+  // Which of the design's lists of sizes was in force. Its block may have begun under an earlier
+  // one.
+  size_list: Int,
+}
+
+// What a watcher can see of a place, which is nothing of its block.
+pub data Outcome { group: Int, size_list: Int }
 
 // The latest block. It has `left[group]` places still to deal for each group.
 type Block { number: Int, size: Int, dealt: Int, left: List<Int> }
@@ -135,30 +146,32 @@ pub fn Dealer.new(take ratio: Ratio, take category: Text) -> Dealer {
   Dealer { ratio, category, places: [], counts: zeros, rounds: 0, block }
 }
 
-// Returns the group of each place so far.
-pub fn Dealer.groups(self) -> List<Int> {
-  claim result.size == @places.size and every at, place in @places { result[at] == place.group }
+pub fn Dealer.history(self) -> List<Outcome> {
+  claim result.size == @places.size and every at, place in @places {
+    result[at].group == place.group and result[at].size_list == place.size_list
+  }
 
-  @places.map(place => place.group)
+  @places.map(place => Outcome { group: place.group, size_list: place.size_list })
 }
 
 // Deals the next place, from a new block if the latest one is finished. Only a new block looks at
 // the design's sizes.
 pub fn Dealer.deal(edit self, design: Design, seed: Seed) -> Place {
   proved require design.ratio == @ratio
-  claim @places == old @places + [result]
+  claim @places == old @places + [result] and result.size_list == design.size_lists.size - 1
   claim @ratio == old @ratio and @category == old @category
   claim if (old self).is_drawn_from(seed) { @is_drawn_from(seed) }
   claim if result.position == 1 {
-    has_drawn_size(result, design.block_sizes, @category, seed)
-      and @latest_rounds() <= design.most_rounds()
+    has_drawn_size(result, design.block_sizes(), @category, seed)
+      and @latest_rounds() <= design.most_rounds
   } else {
     @latest_rounds() == (old self).latest_rounds()
   }
 
   if @block.dealt == @block.size {
     number = @block.number + 1
-    size = design.block_sizes[seed.draw(:size, number, @category, design.block_sizes.size)]
+    sizes = design.block_sizes()
+    size = sizes[seed.draw(:size, number, @category, sizes.size)]
     @block = new_block(@ratio, number, size)
     @rounds += size / @ratio.round_size
   }
@@ -169,7 +182,14 @@ pub fn Dealer.deal(edit self, design: Design, seed: Seed) -> Place {
   @block.left[group] -= 1
   @block.dealt += 1
   @counts[group] += 1
-  place = Place { group, block: @block.number, block_size: @block.size, position: @block.dealt }
+  place = Place {
+    group,
+    block: @block.number,
+    block_size: @block.size,
+    position: @block.dealt,
+    size_list: design.size_lists.size - 1,
+  }
+
   @places.push(place)
 
   // Earlier blocks are untouched, and if this one is finished then no group has a place left in it.

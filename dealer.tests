@@ -54,7 +54,7 @@ test "the stated bound is the worst imbalance that really occurs" {
   seed = Seed(secret())
   design = Design(plan_of(weights, sizes))
   var dealer = Dealer(design.ratio, "all"), is_reached = false
-  expect design.most_rounds() == bound
+  expect design.most_rounds == bound
   for _ in 0..5000 {
     _ = dealer.deal(design, seed)
     now = imbalance(dealer.counts, dealer.ratio.weights)
@@ -63,4 +63,18 @@ test "the stated bound is the worst imbalance that really occurs" {
   }
 
   expect is_reached
+}
+
+test "a block that has begun keeps its size, and the next takes the sizes then in force" {
+  seed = Seed(secret())
+  changed_at = each(1..=4)
+  var design = Design(plan_of([1, 1], [4]))
+  var dealer = Dealer(design.ratio, "all")
+  for at in 0..8 {
+    if at == changed_at { design.change_sizes([2]) }
+    _ = dealer.deal(design, seed)
+  }
+
+  expect dealer.places.map(place => place.block_size) == [4, 4, 4, 4, 2, 2, 2, 2]
+  expect dealer.places.map(place => place.block) == [1, 1, 1, 1, 2, 2, 3, 3]
 }

@@ -52,40 +52,91 @@ pub type Ratio {
   claim @round_size == @weights.sum() and is_in_lowest_terms(@weights)
 
 // The numbers of a plan that has passed its checks. Every block is a whole number of rounds.
-pub type Design { pub readonly ratio: Ratio, pub readonly block_sizes: List<Positive> }
-  claim @block_sizes.size >= 1
-  claim every size in @block_sizes { size % @ratio.round_size == 0 }
+pub type Design {
+  pub readonly ratio: Ratio,
+  // Every list of block sizes that has been allowed, in order. The last one is in force.
+  pub readonly size_lists: List<List<Positive>>,
+  // The rounds in the largest block that was ever allowed. A group is furthest ahead when it gets
+  // all its places in such a block before another gets any, so no category's imbalance passes this.
+  pub readonly most_rounds: Int,
+}
+  claim @size_lists.size >= 1 and @most_rounds >= 1
+  claim every sizes in @size_lists { @ratio.fits(sizes) }
+  claim every sizes in @size_lists {
+    every size in sizes { size / @ratio.round_size <= @most_rounds }
+  }
+
+  claim any sizes in @size_lists {
+    any size in sizes { size / @ratio.round_size == @most_rounds }
+  }
 
 pub fn Design.new(plan: Plan) -> Design fails PlanError {
   claim if succeeds { result.follows(plan) and plan.has_distinct_names() }
+  claim if succeeds { result.size_lists.size == 1 }
 
   check_lists(plan)
   weights = lowest_terms(plan.groups.map(group => group.weight))
   round_size = weights.sum(weight => i128(weight))
-
-  var block_sizes = List<Positive>()
-  for at, size in plan.block_sizes {
-    invariant block_sizes == plan.block_sizes[..at]
-
-    if size < round_size or size % round_size != 0 { fail :block_size_misfits_ratio(size) }
-    block_sizes.push(size)
-  }
-
-  Design { ratio: Ratio { weights, round_size: Int(round_size) }, block_sizes }
+  sizes = in_whole_rounds(plan.block_sizes, round_size)
+  ratio = Ratio { weights, round_size: Int(round_size) }
+  Design { ratio, size_lists: [sizes], most_rounds: ratio.most_rounds_in(sizes) }
 }
 
-// The rounds in the largest block. A group is furthest ahead when it gets all its places in such a
-// block before another gets any, so this is the worst imbalance that a category can have.
-pub fn Design.most_rounds(self) -> Int {
-  claim every size in @block_sizes { size / @ratio.round_size <= result }
-  claim any size in @block_sizes { size == result * @ratio.round_size }
+// The sizes that a block may have if it begins now.
+pub fn Design.block_sizes(self) -> [Positive] { @size_lists[@size_lists.size - 1] }
 
-  (@block_sizes.max() else panic("a design has a block size")) / @ratio.round_size
+// Puts other sizes in force, if they pass the checks that a new plan's do.
+pub fn Design.change_sizes(edit self, sizes: [Int]) fails PlanError {
+  claim succeeds == @ratio.accepts(sizes)
+  claim @ratio == old @ratio and @most_rounds >= old @most_rounds
+  claim if succeeds {
+    @block_sizes() == sizes and @size_lists[..@size_lists.size - 1] == old @size_lists
+  } else {
+    identical(self, old self)
+  }
+
+  if sizes.is_empty() { fail :no_block_sizes }
+  if first_repeat(sizes) is some(size) { fail :repeated_block_size(size) }
+  checked = in_whole_rounds(sizes, @ratio.round_size)
+  @most_rounds = max(@most_rounds, @ratio.most_rounds_in(checked))
+  @size_lists.push(checked)
+}
+
+fn in_whole_rounds(sizes: [Int], round_size: i128) -> List<Positive> fails PlanError {
+  require round_size >= 1
+  claim succeeds == every size in sizes { size >= round_size and size % round_size == 0 }
+  claim if succeeds { result == sizes }
+
+  var checked = List<Positive>()
+  for at, size in sizes {
+    invariant checked == sizes[..at]
+
+    if size < round_size or size % round_size != 0 { fail :block_size_misfits_ratio(size) }
+    checked.push(size)
+  }
+
+  checked
+}
+
+fn Ratio.most_rounds_in(self, sizes: [Positive]) -> Int {
+  claim every size in sizes { size / @round_size <= result }
+  claim any size in sizes { size / @round_size == result }
+
+  (sizes.max() else panic("a list of sizes was checked not to be empty")) / @round_size
+}
+
+// Whether there's a size, and each is a whole number of rounds.
+pub spec fn Ratio.fits(self, sizes: [Int]) -> Bool {
+  sizes.size >= 1 and every size in sizes { size >= @round_size and size % @round_size == 0 }
+}
+
+pub spec fn Ratio.accepts(self, sizes: [Int]) -> Bool {
+  @fits(sizes) and every a in 0..sizes.size, b in 0..a { sizes[a] != sizes[b] }
 }
 
 // Whether this design has the plan's block sizes and the plan's ratio.
 pub spec fn Design.follows(self, plan: Plan) -> Bool {
-  @block_sizes == plan.block_sizes and @ratio.follows(plan)
+  @block_sizes() == plan.block_sizes and @ratio.follows(plan)
 }
 
 pub spec fn Ratio.follows(self, plan: Plan) -> Bool {

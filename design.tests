@@ -42,7 +42,7 @@ test "a block size is accepted exactly when every group's share of it is whole" 
   weights = [each(1..=6), each(1..=4), each(1, 2, 6)]
   for size in 1..=32 {
     if weights.all(weight => size * weight % weights.sum() == 0) {
-      expect Design(plan_of(weights, [size])).block_sizes == [size]
+      expect Design(plan_of(weights, [size])).block_sizes() == [size]
     } else {
       expect Design(plan_of(weights, [size])) fails :block_size_misfits_ratio(size)
     }
@@ -74,5 +74,28 @@ test "a long plan is checked to its end" {
       plan.groups[19].weight = 0
       expect Design(plan) fails :weight_not_positive("T")
     }
+  }
+}
+
+test "new sizes are refused just as a new plan's are" {
+  choices = [-3, 0, 3, 4, 6, 9, Int.min_value()]
+  sizes = List.filled_by(each(0..=3), _ => choices[each(0..7)])
+  before = Design(plan_of([4, 2], [6]))
+  var design = copy before
+  _ = Design(plan_of([4, 2], sizes)) catch problem {
+    expect design.change_sizes(sizes) fails PlanError(e) and e == problem
+    expect design == before
+    return
+  }
+
+  design.change_sizes(sizes)
+  expect design.block_sizes() == sizes
+}
+
+test "the bound is that of the largest size that was ever allowed" {
+  var design = Design(plan_of([1, 1], [4]))
+  for (size, bound) in [(2, 2), (8, 4), (2, 4), (6, 4), (10, 5)] {
+    design.change_sizes([size])
+    expect design.most_rounds == bound
   }
 }

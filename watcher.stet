@@ -4,7 +4,11 @@
 // Earlier blocks all have the exact ratio, so the only unknown that matters is the round with which
 // the current block ends. The watcher keeps a probability for each such round, updates them by
 // Bayes' rule, and guesses the likeliest group. No other way of guessing does better on average.
+//
+// The watcher also knows which sizes were allowed as each place was dealt. They only matter if that
+// place begins a block, so a block that may be open keeps the ends that it could already have.
 
+import ./dealer { Outcome }
 import ./design { Design, Positive, Ratio }
 
 pub data Guessability {
@@ -34,8 +38,8 @@ type Watcher {
   ends: Map<i128, F64>,
 }
 
-// Scores a watcher on each history, which is the groups that one category was dealt, in order.
-pub fn score(design: Design, histories: [List<Int>]) -> Guessability {
+// Scores a watcher on each history, which is what one category was dealt, in order.
+pub fn score(design: Design, histories: [List<Outcome>]) -> Guessability {
   claim result.assignments == histories.sum(history => history.size)
   claim 0 <= result.certain <= result.assignments
   claim is_heaviest_share(result.blind_rate, design.ratio)
@@ -47,16 +51,20 @@ pub fn score(design: Design, histories: [List<Int>]) -> Guessability {
     invariant assignments == histories[..done].sum(each => each.size)
       and 0 <= certain <= assignments
 
-    var watcher = Watcher(ratio, design.block_sizes)
-    for at, group in history {
+    first = history.first() else continue
+    var watcher = Watcher(ratio, design.size_lists[first.size_list])
+    for at, outcome in history {
       invariant assignments == histories[..done].sum(each => each.size) + at
         and 0 <= certain <= assignments
 
+      group = outcome.group
       chances = watcher.chances()
       assignments += 1
       guessed += credit(chances, group)
       if watcher.is_sure_of(group) { certain += 1 }
-      watcher.see(group, chances[group], design.block_sizes)
+      if history.get(at + 1) is some(next) {
+        watcher.see(group, chances[group], design.size_lists[next.size_list])
+      }
     }
   }
 

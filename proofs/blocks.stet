@@ -152,7 +152,7 @@ proof fn categories_cover_everyone(trial: Trial) {
   }
 }
 
-proof fn sum_same_lengths(histories: [List<Int>], dealers: [Dealer]) {
+proof fn sum_same_lengths(histories: [List<Outcome>], dealers: [Dealer]) {
   require histories.size == dealers.size
   require every at, dealer in dealers { histories[at].size == dealer.places.size }
   claim histories.sum(history => history.size) == dealers.sum(dealer => dealer.places.size)
