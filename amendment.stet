@@ -1,8 +1,13 @@
 // The changes that may be made to a running trial, and what a list of them means.
 
-import ./design { Plan }
+import ./design { Plan, PlanError }
 
-pub type Change = add_category(Text) | close_category(Text) | reopen_category(Text)
+pub type Change =
+  | add_category(Text)
+  | close_category(Text)
+  | reopen_category(Text)
+  // For every block that begins from now on, in any category.
+  | set_block_sizes(List<Int>)
 
 pub data Amendment {
   // Counts the trial's amendments from 1.
@@ -20,6 +25,9 @@ pub type AmendmentRefusal =
   | unknown_category(Text)
   | already_closed(Text)
   | already_open(Text)
+  | same_block_sizes
+  // Holds the error that a new plan with these sizes would get.
+  | unsound_block_sizes(PlanError)
 
 AmendmentRefusal is Shown {
   fn text(self) -> Text {
@@ -30,6 +38,8 @@ AmendmentRefusal is Shown {
       :unknown_category(name) => "the plan has no category \"{name}\""
       :already_closed(name) => "the category \"{name}\" is already closed"
       :already_open(name) => "the category \"{name}\" is already open"
+      :same_block_sizes => "those block sizes are already in force"
+      :unsound_block_sizes(problem) => "{problem}"
     }
   }
 }
@@ -52,4 +62,17 @@ pub spec fn is_open_after(category: Text, start: Plan, amendments: [Amendment]) 
     :close_category(name) if name == category => false
     else => is_open_after(category, start, amendments[..amendments.size - 1])
   }
+}
+
+// Every list of block sizes that has been allowed, in order.
+pub spec fn size_lists_after(start: Plan, amendments: [Amendment]) -> [List<Int>] {
+  last = amendments.last() else return [start.block_sizes]
+  earlier = size_lists_after(start, amendments[..amendments.size - 1])
+  if last.change is :set_block_sizes(sizes) { earlier + [sizes] } else { earlier }
+}
+
+pub spec fn sizes_after(start: Plan, amendments: [Amendment]) -> [Int] {
+  last = amendments.last() else return start.block_sizes
+  if last.change is :set_block_sizes(sizes) { return sizes }
+  sizes_after(start, amendments[..amendments.size - 1])
 }

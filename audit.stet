@@ -1,5 +1,6 @@
-// The block rules, as an auditor would check them with only the plan and the traces in hand.
+// The block rules, as an auditor would check them with only the saved record in hand.
 
+import ./amendment { Amendment, made_before, sizes_after }
 import ./design { Plan }
 import ./record { Trace }
 
@@ -7,10 +8,12 @@ pub spec fn traces_in(traces: [Trace], category: Text) -> [Trace] {
   traces.filter(each => each.category == category)
 }
 
-// Whether each block begins with one of the plan's sizes.
-pub spec fn begins_allowed_blocks(traces: [Trace], plan: Plan) -> Bool {
+// Whether each block begins with one of the sizes that were then in force.
+pub spec fn begins_allowed_blocks(traces: [Trace], start: Plan, amendments: [Amendment]) -> Bool {
   every each in traces {
-    if each.position == 1 { plan.block_sizes.has(each.block_size) }
+    if each.position == 1 {
+      sizes_after(start, made_before(each.number, amendments)).has(each.block_size)
+    }
   }
 }
 

@@ -12,7 +12,7 @@ pub data Balance {
   tallies: List<Tally>,
   // Among all who were assigned, including any who withdrew.
   imbalance: Fraction,
-  // The most that `imbalance` can ever be under this plan.
+  // The most that `imbalance` can be, unless an amendment allows a larger block or adds a category.
   worst_possible: i128,
   // Among those who haven't withdrawn. Nothing bounds this, since their places stay used.
   remaining_imbalance: Fraction,

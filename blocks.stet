@@ -5,7 +5,7 @@ pub module
 
 part proofs/blocks
 
-import ./amendment { categories_after, is_open_after, made_before }
+import ./amendment { categories_after, is_open_after, made_before, size_lists_after, sizes_after }
 import ./audit { begins_allowed_blocks, fills_blocks_in_order, has_exact_ratio, traces_in }
 import ./balance
 import ./dealer { Dealer, Outcome, Place, comes_next, has_drawn_size, in_block }
@@ -92,6 +92,8 @@ pub unique type Trial {
   // The plan in force is the starting plan, as amended.
   claim @plan.groups == @starting_plan.groups
   claim @plan.categories == categories_after(@starting_plan, @amendments)
+  claim @plan.block_sizes == sizes_after(@starting_plan, @amendments)
+  claim @design.size_lists == size_lists_after(@starting_plan, @amendments)
   claim every category in @closed { @dealers.has(category) }
   claim every category: Text {
     is_open_after(category, @starting_plan, @amendments)
@@ -108,12 +110,14 @@ pub unique type Trial {
   }
   claim @dealers.values().sum(dealer => dealer.places.size) == @entries.size
 
-  // Every place can be worked out again from the plan and the seed.
+  // Every place can be worked out again from the starting plan, the amendments and the seed.
   claim every _, dealer in @dealers { dealer.is_drawn_from(@seed) }
   claim every _, entry in @entries {
-    if entry.place.position == 1 {
-      has_drawn_size(entry.place, @plan.block_sizes, entry.assignment.category, @seed)
-    }
+    @design.size_lists.get(entry.place.size_list) is some(sizes)
+      and sizes == sizes_after(@starting_plan, made_before(entry.assignment.number, @amendments))
+      and if entry.place.position == 1 {
+        has_drawn_size(entry.place, sizes, entry.assignment.category, @seed)
+      }
   }
 
   // Each subject was told the group that its place is for.
@@ -374,6 +378,11 @@ pub fn Trial.amend(edit self, change: Change, reason: Str) -> Amendment fails Am
       if not @dealers.has(name) { fail :unknown_category(name) }
       if not @closed.swap_remove(name) { fail :already_open(name) }
     }
+    :set_block_sizes(sizes) => {
+      if sizes == @plan.block_sizes { fail :same_block_sizes }
+      @design.change_sizes(sizes) catch problem { fail :unsound_block_sizes(problem) }
+      @plan.block_sizes = sizes
+    }
   }
 
   made = Amendment { number: @amendments.size + 1, change, reason, after_subjects: @entries.size }
@@ -386,6 +395,7 @@ spec fn Trial.allows(self, change: Change) -> Bool {
     :add_category(name) => not name.is_blank() and not @plan.categories.has(name)
     :close_category(name) => @plan.categories.has(name) and not @closed.has(name)
     :reopen_category(name) => @closed.has(name)
+    :set_block_sizes(sizes) => sizes != @plan.block_sizes and @design.ratio.accepts(sizes)
   }
 }
 
@@ -424,7 +434,7 @@ pub fn Trial.traces(self) -> List<Trace> {
 
   // The block rules hold of what an auditor is shown.
   claim every listed in result { @plan.categories.has(listed.category) }
-  claim begins_allowed_blocks(result, @plan)
+  claim begins_allowed_blocks(result, @starting_plan, @amendments)
   claim every category in @plan.categories {
     fills_blocks_in_order(traces_in(result, category))
       and has_exact_ratio(traces_in(result, category), @plan)
@@ -458,7 +468,8 @@ fn Trial.traced(self, entry: Entry) -> Trace {
   }
 }
 
-// Reports how far a category is from the exact ratio, and how far it could ever be.
+// Reports how far a category is from the exact ratio, and how far the largest block that was
+// ever allowed could take it.
 pub fn Trial.balance(self, category: Str) -> Balance fails Refusal {
   claim fails == not @plan.categories.has(category)
   claim if succeeds { balance.measures_its_tallies(result, @design.ratio.weights) }
@@ -536,8 +547,9 @@ fn totals_by_group(counts: Map<(Text, Int), Int>, groups: Size) -> List<Int> {
   totals
 }
 
-// Reports how often a watcher who knew the plan, and saw each of a category's assignments as it was
-// made, could have guessed the next. It replays them all, so it takes time in proportion.
+// Reports how often a watcher who knew the plan, and saw each amendment and each of a category's
+// assignments as it was made, could have guessed the next. It replays those assignments, so it
+// takes time in proportion.
 pub fn Trial.guessability(self, category: Str) -> Guessability fails Refusal {
   claim fails == not @plan.categories.has(category)
   claim if succeeds {

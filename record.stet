@@ -92,13 +92,7 @@ fn sealed_text(plan: Plan, traces: [Trace], amendments: [Amendment]) -> Text {
     text.add("group {with_length(group.name)} {group.weight}\n")
   }
 
-  spec groups = text
-  for at, size in plan.block_sizes {
-    invariant text == groups + plan.block_sizes[..at].flat_map(size_line)
-
-    text.add("size {size}\n")
-  }
-
+  text.add(size_lines(plan.block_sizes))
   spec sizes = text
   for at, category in plan.categories {
     invariant text == sizes + plan.categories[..at].flat_map(category_line)
@@ -133,7 +127,21 @@ fn change_text(change: Change) -> Text {
     :add_category(name) => "add {name}"
     :close_category(name) => "close {name}"
     :reopen_category(name) => "reopen {name}"
+    :set_block_sizes(sizes) => size_lines(sizes)
   }
+}
+
+fn size_lines(sizes: [Int]) -> Text {
+  claim result == sizes.flat_map(size_line)
+
+  var text = ""
+  for at, size in sizes {
+    invariant text == sizes[..at].flat_map(size_line)
+
+    text.add("size {size}\n")
+  }
+
+  text
 }
 
 fn with_length(name: Str) -> Text {

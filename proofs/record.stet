@@ -65,6 +65,7 @@ spec fn spelled_change(change: Change) -> List<u8> {
     :add_category(name) => "add ".bytes + name.bytes
     :close_category(name) => "close ".bytes + name.bytes
     :reopen_category(name) => "reopen ".bytes + name.bytes
+    :set_block_sizes(sizes) => sizes.flat_map(size_line)
   }
 }
 

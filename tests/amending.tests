@@ -36,6 +36,16 @@ fn Run.amend(edit self, change: Change, reason: Str = "protocol 2") {
   expect @trial.amendments.last() == made
 }
 
+// The block of each subject so far, and that block's size.
+fn Run.blocks(self) -> List<(Int, Int)> {
+  @trial.traces().map(each => (each.block, each.block_size))
+}
+
+fn Run.score_in_leeds(self) -> Text {
+  score = @trial.guessability("Leeds")
+  "{score.guessed} of {score.assignments}, {score.certain} certain"
+}
+
 test "a category that's added starts its own blocks" {
   var run = start()
   expect run.enroll(1, 2) == "BA" and run.trial.overall_balance().worst_possible == 4
@@ -81,6 +91,66 @@ test "a closed category takes nobody new, and goes on where it stopped when it's
   expect run.trial.amendments.map(each => each.after_subjects) == [3, 4]
 }
 
+test "new sizes start with the next block, in every category" {
+  var run = start()
+  expect run.enroll(1, 2) == "BA"
+  run.amend(:set_block_sizes([6, 8]))
+  expect run.enroll(3, 4) == "BA" and run.enroll(5, 10) == "AABABB" and run.enroll(11, 12) == "BB"
+  expect run.blocks() == List.filled(4, (1, 4)) + List.filled(6, (2, 6)) + List.filled(2, (3, 8))
+  expect run.score_in_leeds() == "7 of 12, 1 certain"
+  expect run.enroll(13, 13, "York") == "A" and run.blocks()[12] == (1, 8)
+  for site in ["Leeds", "York"] { expect run.trial.balance(site).worst_possible == 4 }
+  expect run.trial.overall_balance().worst_possible == 8
+  expect run.trial.plan.block_sizes == [6, 8] and run.trial.starting_plan.block_sizes == [4]
+}
+
+test "sizes that were allowed but never used count toward the bound, and not the score" {
+  var run = start()
+  expect run.enroll(1, 4) == "BABA" and run.score_in_leeds() == "3 of 4, 1 certain"
+  run.amend(:set_block_sizes([8]))
+  run.amend(:set_block_sizes([2]))
+  expect run.score_in_leeds() == "3 of 4, 1 certain"
+  expect run.trial.amendments.map(each => each.after_subjects) == [4, 4]
+  expect run.enroll(5, 8) == "ABAB" and run.blocks()[4..] == [(2, 2), (2, 2), (3, 2), (3, 2)]
+  expect run.score_in_leeds() == "6 of 8, 3 certain"
+  expect run.trial.balance("Leeds").worst_possible == 4
+
+  run.amend(:add_category("Hull"))
+  expect run.trial.balance("Hull").worst_possible == 4
+}
+
+test "a category that's closed while the sizes change still finishes its block" {
+  var run = start([2, 1], [3, 6])
+  expect run.enroll(1, 3) == "ABB"
+  run.amend(:close_category("Leeds"))
+  run.amend(:set_block_sizes([9, 3]))
+  run.amend(:reopen_category("Leeds"))
+  expect run.enroll(4, 6) == "AAA" and run.enroll(7, 12) == "ABBAAA"
+  expect run.blocks() == List.filled(6, (1, 6)) + List.filled(6, (2, 9))
+  expect run.score_in_leeds() == "8 of 12, 3 certain"
+  expect run.trial.balance("Leeds").worst_possible == 3
+}
+
+test "the same sizes in another order are a change, and so is going back" {
+  var run = start([1, 1], [4, 6])
+  run.amend(:set_block_sizes([6, 4]))
+  expect run.amend(:set_block_sizes([6, 4])) fails :same_block_sizes
+  run.amend(:set_block_sizes([4, 6]))
+}
+
+test "the largest size can be allowed, and taken back" {
+  most = Int.max_value() - 1
+  var run = start()
+  _ = run.enroll(1, 4)
+  run.amend(:set_block_sizes([most]))
+  _ = run.enroll(5, 5)
+  run.amend(:set_block_sizes([2]))
+  run.amend(:add_category("Hull"))
+  _ = run.enroll(6, 9)
+  expect run.blocks()[8] == (2, most) and run.trial.guessability("Leeds").certain == 1
+  expect run.trial.overall_balance().worst_possible == i128(most / 2) * 3
+}
+
 test "a record is refused if a reason is altered, or a closing is hidden or shortened" {
   var altered = json.decode<Record>(suspend_leeds().trial.save())
   match each(0..3) {
@@ -116,6 +186,12 @@ test "a refused amendment says why, and changes nothing" {
   expect run.amend(:close_category("Hull")) fails :unknown_category("Hull")
   expect run.amend(:reopen_category("Hull")) fails :unknown_category("Hull")
   expect run.amend(:reopen_category("Leeds")) fails :already_open("Leeds")
+  expect run.amend(:set_block_sizes([4])) fails :same_block_sizes
+  expect run.amend(:set_block_sizes([4, 5])) fails :unsound_block_sizes(
+    :block_size_misfits_ratio(5)
+  )
+  expect run.amend(:set_block_sizes([6, 6])) fails :unsound_block_sizes(:repeated_block_size(6))
+  expect run.amend(:set_block_sizes([])) fails :unsound_block_sizes(:no_block_sizes)
   for blank in ["", " ", "\u{a0}\u{200b}"] {
     expect run.amend(:add_category(blank)) fails :blank_category
     expect run.amend(:add_category(each("Hull", "York", " ")), blank) fails :blank_reason
@@ -123,5 +199,5 @@ test "a refused amendment says why, and changes nothing" {
   }
 
   expect run.trial.save() == saved and run.trial.plan == run.trial.starting_plan
-  expect run.enroll(1, 1) == "B"
+  expect run.enroll(1, 1) == "B" and run.trial.balance("Leeds").worst_possible == 2
 }
