@@ -2,7 +2,7 @@
 // this package", and shares no code with the package.
 
 import sha256
-import ../blocks { Assignment, Plan, Trace }
+import ../blocks { Assignment, Change, Plan, Trace }
 import ../helpers { empty_trial, plan_of, secret }
 
 fn draw(key: [u8], kind: Str, number: Int, category: Str, limit: Int) -> Int {
@@ -31,13 +31,25 @@ fn Urn.pick(edit self, plan: Plan, key: [u8], category: Str) -> Text {
   @slips.remove(draw(key, "place", @places, category, @slips.size))
 }
 
-// Enrolls this many subjects, of whom half go to the first category and every seventh withdraws.
-fn audit(plan: Plan, key: [u8], subjects: Int) {
-  var trial = empty_trial(plan, key), urns = Map<Text, Urn>()
+// Enrolls this many subjects, of whom half go to the first open category and every seventh
+// withdraws. Each change is made after its number of subjects.
+fn audit(start: Plan, key: [u8], subjects: Int, changes: [(Int, Change)] = []) {
+  var plan = copy start, open = copy start.categories
+  var trial = empty_trial(start, key), urns = Map<Text, Urn>()
   var told = List<Assignment>(), traces = List<Trace>()
   for number in 1..=subjects {
+    for (after_subjects, change) in changes {
+      if after_subjects != number - 1 { continue }
+      expect trial.amend(change, "audited").after_subjects == after_subjects
+      match change {
+        :add_category(name) | :reopen_category(name) => open.push(name)
+        :close_category(name) => open.retain(other => other != name)
+        :set_block_sizes(sizes) => plan.block_sizes = sizes
+      }
+    }
+
     subject = "subject {number}"
-    category = plan.categories[if number % 2 == 0 { 0 } else { number / 2 % plan.categories.size }]
+    category = open[if number % 2 == 0 { 0 } else { number / 2 % open.size }]
     edit urn = urns.get_or_insert(category, Urn {})
     group = urn.pick(plan, key, category)
     told.push(Assignment { number, subject, category, group })
@@ -72,4 +84,21 @@ test "so can a trial with any secret" (start: [u8; 16], rest: List<u8>) {
 
 test "so can a saved trial with a long secret" {
   audit(plan_of([2, 1], [6, 3], ["north", "south"]), List.filled(each(65, 128, 1000), u8(7)), 200)
+}
+
+test "so can a long trial that keeps being amended" {
+  lists: List<List<Int>> = [[30, 3], [9], [3, 6, 12], [12, 6, 3]]
+  var changes = List<(Int, Change)>()
+  for round in 0..50 {
+    changes.push((41 * round, :set_block_sizes(lists[round % 4])))
+    changes.push((41 * round, :add_category("site {round}")))
+    changes.push((41 * round + 7, :close_category("north")))
+    changes.push((41 * round + 9, :set_block_sizes(lists[(round + 2) % 4])))
+    changes.push((41 * round + 20, :reopen_category("north")))
+    if round % 8 != 0 {
+      changes.push((41 * round + 40, :close_category("site {round}")))
+    }
+  }
+
+  audit(plan_of([4, 2], [6], ["north", "south"]), secret(each(0..3)), 2100, changes)
 }

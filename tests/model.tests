@@ -1,6 +1,6 @@
 // Runs a trial beside a plain list of what it has answered, and checks its reports against that.
 
-import ../blocks { Assignment, Balance, Group, Plan, Trial }
+import ../blocks { Amendment, AmendmentRefusal, Assignment, Balance, Change, Group, Plan, Trial }
 
 type Subject = Int where 0 <= it < 24
 type Site = north | south
@@ -67,6 +67,117 @@ test "a trial agrees with a plain list" (secret: [u8; 16], steps: List<Step>) {
         gone,
         2,
       )
+    }
+  }
+}
+
+type AnySite = north | south | east
+type Event = arrive(AnySite) | add(AnySite) | close(AnySite) | reopen(AnySite) | resize(Sizes)
+type Sizes = small | mixed | reversed | large
+
+fn Sizes.list(self) -> List<Int> {
+  match self {
+    :small => [6]
+    :mixed => [6, 12]
+    :reversed => [12, 6]
+    :large => [18]
+  }
+}
+
+// A plain trial, which works everything out from the amendments that it has accepted.
+type Model { answers: List<Assignment> = [], amendments: List<Amendment> = [] }
+
+fn Model.times(self, change: Change) -> Int { @amendments.count(each => each.change == change) }
+
+fn Model.sites(self) -> List<Text> {
+  var sites: List<Text> = ["north"]
+  for made in @amendments {
+    if made.change is :add_category(name) { sites.push(name) }
+  }
+
+  sites
+}
+
+fn Model.size_lists(self) -> List<List<Int>> {
+  var lists: List<List<Int>> = [[6]]
+  for made in @amendments {
+    if made.change is :set_block_sizes(sizes) { lists.push(sizes) }
+  }
+
+  lists
+}
+
+fn Model.is_closed(self, site: Str) -> Bool {
+  @times(:close_category(site)) > @times(:reopen_category(site))
+}
+
+fn Model.refusal(self, change: Change) -> AmendmentRefusal? {
+  match change {
+    :add_category(name) if @sites().has(name) => :existing_category(name)
+    :close_category(name) if not @sites().has(name) => :unknown_category(name)
+    :close_category(name) if @is_closed(name) => :already_closed(name)
+    :reopen_category(name) if not @sites().has(name) => :unknown_category(name)
+    :reopen_category(name) if not @is_closed(name) => :already_open(name)
+    :set_block_sizes(sizes) if @size_lists().last() == sizes => :same_block_sizes
+    else => none
+  }
+}
+
+fn Model.check_amending(edit self, edit trial: Trial, change: Change) {
+  if @refusal(change) is some(expected) {
+    saved = trial.save()
+    expect trial.amend(change, "why") fails AmendmentRefusal(refusal) and refusal == expected
+    expect trial.save() == saved
+    return
+  }
+
+  before = (trial.traces(), trial.overall_guessability())
+  number = @amendments.size + 1
+  @amendments.push(Amendment { number, change, reason: "why", after_subjects: @answers.size })
+  expect trial.amend(change, "why") == @amendments[number - 1]
+  expect (trial.traces(), trial.overall_guessability()) == before
+}
+
+fn Model.check_arrival(edit self, edit trial: Trial, site: Text) {
+  subject = "P{@answers.size}"
+  if not @sites().has(site) {
+    expect trial.assign(subject, site) fails :unknown_category(named) and named == site
+  } else if @is_closed(site) {
+    expect trial.assign(subject, site) fails :closed_category(named) and named == site
+  } else {
+    @answers.push(trial.assign(subject, site))
+    expect trial.trace_of(subject) is some(dealt)
+      and (dealt.position > 1 or trial.plan.block_sizes.has(dealt.block_size))
+  }
+}
+
+test "an amended trial agrees with a plain one, and with one that's restored" (
+  secret: [u8; 16],
+  events: List<Event>,
+  restarts: Bool,
+) {
+  var trial = Trial.new(Plan { groups, block_sizes: [6], categories: ["north"] }, secret)
+  var model = Model {}
+  for event in events {
+    match event {
+      :arrive(site) => for _ in 0..4 { model.check_arrival(edit trial, site.name) }
+      :add(site) => model.check_amending(edit trial, :add_category(site.name))
+      :close(site) => model.check_amending(edit trial, :close_category(site.name))
+      :reopen(site) => model.check_amending(edit trial, :reopen_category(site.name))
+      :resize(sizes) => model.check_amending(edit trial, :set_block_sizes(sizes.list()))
+    }
+
+    if restarts { trial = Trial.restore(trial.save(), secret) }
+    expect trial.assignments() == model.answers and trial.amendments == model.amendments
+    expect trial.plan.categories == model.sites()
+    expect model.size_lists().last() == trial.plan.block_sizes
+
+    bound = (model.size_lists().flat_map(sizes => sizes).max() else panic("no sizes")) / 6
+    check_balance(trial.overall_balance(), model.answers, Set(), bound * model.sites().size)
+    for site in model.sites() {
+      expect trial.is_open(site) == not model.is_closed(site)
+      assigned = model.answers.filter(each => each.category == site)
+      check_balance(trial.balance(site), assigned, Set(), bound)
     }
   }
 }

@@ -1,7 +1,7 @@
 // A trial can't be copied, so tasks that enroll subjects share the one trial through a port.
 
 import tasks
-import ../blocks { Assignment, Trial }
+import ../blocks { Amendment, Assignment, Trial }
 import ../helpers { plan_of, secret }
 
 type Desk { trial: Trial }
@@ -10,9 +10,13 @@ fn Desk.enroll(edit self, subject: Str) -> Assignment? {
   some(@trial.assign(subject, "all")) catch _ { none }
 }
 
+fn Desk.close(edit self) -> Amendment? {
+  some(@trial.amend(:close_category("all"), "full")) catch _ { none }
+}
+
 fn Desk.recorded(self) -> List<Assignment> { @trial.assignments() }
 
-shared port Enrollment = Desk { enroll, recorded }
+shared port Enrollment = Desk { enroll, close, recorded }
 
 test "tasks that ask about the same subjects at once are all told what's on record" {
   with Enrollment = Desk { trial: Trial.new(plan_of([1, 1], [2]), secret()) } {
@@ -35,5 +39,19 @@ test "of tasks that spell one id in different ways at once, just one gets a plac
     told = tasks.map_index(4, task => Enrollment.enroll(spellings[task]))
     recorded = Enrollment.recorded()
     expect recorded.size == 1 and told.filter_map(answer => answer) == recorded
+  }
+}
+
+test "of tasks that enroll while others close the category, just those before the closing get in" {
+  with Enrollment = Desk { trial: Trial.new(plan_of([1, 1], [2]), secret()) } {
+    told = tasks.map_index(24, task => {
+      _ = tasks.sleep(Duration.from_ms(task % 5))
+      (Enrollment.enroll("P{task}"), if task % 5 == 2 { Enrollment.close() } else { none })
+    })
+
+    closings = told.filter_map(each => each.1)
+    enrolled = told.filter_map(each => each.0).sorted_by(each => each.number)
+    expect closings.size == 1 and closings[0].after_subjects == enrolled.size
+    expect enrolled == Enrollment.recorded() and 11 <= enrolled.size <= 15
   }
 }
