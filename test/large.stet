@@ -4,6 +4,7 @@ import blocks { Group, Plan, Trial }
 
 const subjects = 500_000
 const sites = 1000
+const late_sites = 100_000
 
 fn lap(edit start: MonotonicTime, job: Str) {
   now = Clock.monotonic()
@@ -60,4 +61,41 @@ fn main() {
   }
 
   lap(edit start, "refusing every id, retyped")
+  amend_often(plan, secret)
+}
+
+// If any call searched the amendments, or an amendment visited every category, this would take
+// minutes.
+fn amend_often(plan: Plan, secret: Str) {
+  var trial = Trial.new(plan, secret), start = Clock.monotonic()
+  for round in 0..late_sites {
+    site = "late site {round}"
+    _ = trial.amend(:add_category(site), "it joined late")
+    _ = trial.amend(:close_category(site), "it wasn't ready")
+    _ = trial.amend(:set_block_sizes([6, 12 + round % 9 * 6]), "the blocks were guessable")
+    _ = trial.amend(:reopen_category(site), "it's ready")
+    _ = trial.assign("early subject {round}", "site 0")
+  }
+
+  lap(edit start, "amending")
+  for number in late_sites..subjects {
+    _ = trial.assign("subject {number}", "late site {number % late_sites}")
+  }
+
+  lap(edit start, "assigning after that")
+  if trial.overall_balance().worst_possible != 10 * (sites + late_sites) {
+    panic("the bound is wrong")
+  }
+
+  watcher = trial.overall_guessability()
+  if not (watcher.rate() is some(rate) and watcher.blind_rate < rate < 1.0) {
+    panic("the watcher's rate is wrong")
+  }
+
+  lap(edit start, "reporting on the amended trial")
+  saved = trial.save()
+  lap(edit start, "saving it")
+  restored = Trial.restore(saved, secret)
+  lap(edit start, "restoring it")
+  if restored.save() != saved or restored.plan != trial.plan { panic("the restored trial differs") }
 }
