@@ -12,7 +12,7 @@ import ./dealer { Dealer, Outcome, Place, comes_next, has_drawn_size, in_block }
 import ./design { Design, Ratio }
 import ./fraction
 import ./ids { are_alike }
-import ./imbalance { bounds_add, is_imbalance, is_within }
+import ./imbalance { bound_widens, bounds_add, is_imbalance, is_within }
 import ./record
 import ./seed { Seed, max_new_seed_size }
 import ./watcher
@@ -198,6 +198,10 @@ spec fn total_for(counts: [MapEntry<(Text, Int), Int>], group: Int) -> Int {
 // for one trial only, and keep it from anyone who enrolls subjects.
 pub fn Trial.new(take plan: Plan, secret: [u8]) -> Trial fails PlanError | ShortSeed | LongSeed {
   claim if succeeds { result.plan == old plan and result.entries.size == 0 }
+  claim if succeeds {
+    result.starting_plan == old plan and result.amendments.size == 0
+  }
+
   claim if succeeds { result.seed.is_from(secret) and 16 <= secret.size <= 64 }
   claim if fails LongSeed(refusal) { secret.size > 64 and refusal.limit == 64 }
 
@@ -209,6 +213,10 @@ pub fn Trial.new(take plan: Plan, secret: [u8]) -> Trial fails PlanError | Short
 // A trial with no subjects yet. It takes a long secret too, since a saved trial may have one.
 fn Trial.empty(take plan: Plan, secret: [u8]) -> Trial fails PlanError | ShortSeed {
   claim if succeeds { result.plan == old plan and result.entries.size == 0 }
+  claim if succeeds {
+    result.starting_plan == old plan and result.amendments.size == 0
+  }
+
   claim if succeeds { result.seed.is_from(secret) }
 
   design = Design(plan)
@@ -299,6 +307,7 @@ fn Trial.give_place(edit self, subject: Str, category: Str) -> Assignment fails 
   assignment = Assignment { number: @entries.size + 1, subject, category, group }
   @entries[subject] = Entry { assignment, place }
   _ = @earliest.get_or_insert(ids.folded(subject), subject)
+  proof all_are_made_before(assignment.number, @amendments)
   spec entry = @entries[subject]
   prove @entries.values() == (old @entries).values() + [entry]
   prove every name: Text {
@@ -490,6 +499,7 @@ pub fn Trial.balance(self, category: Str) -> Balance fails Refusal {
   }
 
   dealer = @dealers.get(category) else fail :unknown_category(category)
+  proof keeps_stated_bound(dealer, @design)
   withdrawn =
     List.filled_by(dealer.counts.size, group => @withdrawn_counts.get((category, group)) else 0)
   balance.of_counts(
@@ -520,6 +530,7 @@ pub fn Trial.overall_balance(self) -> Balance {
     spec before = assigned
     counts = @dealers[category].counts
     assigned = List.filled_by(counts.size, group => assigned[group] + counts[group])
+    proof keeps_stated_bound(@dealers[category], @design)
     proof bounds_add(
       @design.most_rounds * at,
       before,
@@ -603,17 +614,7 @@ pub fn Trial.restore(saved: [u8], secret: [u8]) -> Trial fails RestoreError | Sh
     invariant trial.amendments.is_prefix_of(recorded.amendments)
 
     trial.replay_due(found.amendments)
-    differs = RestoreError.replay_differs(at + 1)
-    if trial.entries.has(expected.subject) { fail differs }
-    {
-      // A record may have alike ids, which `assign` would refuse, and each keeps its own place.
-      _ = trial.give_place(expected.subject, expected.category)
-      if expected.has_withdrawn { trial.withdraw(expected.subject) }
-    } catch _ {
-      fail differs
-    }
-
-    if trial.trace_of(expected.subject) != expected { fail differs }
+    trial.replay_arrival(expected)
   }
 
   trial.replay_due(found.amendments)
@@ -624,9 +625,45 @@ pub fn Trial.restore(saved: [u8], secret: [u8]) -> Trial fails RestoreError | Sh
   trial
 }
 
+fn Trial.replay_arrival(edit self, expected: Trace) fails RestoreError {
+  claim identical((@starting_plan, @amendments, @seed), old (@starting_plan, @amendments, @seed))
+  claim if succeeds {
+    not (old @entries).has(expected.subject)
+      and @entries.get(expected.subject) is some(entry)
+      and @entries.values() == (old @entries).values() + [entry]
+      and is_trace_of(expected, entry)
+      and expected.has_withdrawn == @withdrawn.has(expected.subject)
+  }
+
+  claim every other: Text {
+    other == expected.subject or @withdrawn.has(other) == (old @withdrawn).has(other)
+  }
+
+  differs = RestoreError.replay_differs(@entries.size + 1)
+  if @entries.has(expected.subject) { fail differs }
+  {
+    // A record may have alike ids, which `assign` would refuse, and each keeps its own place.
+    _ = @give_place(expected.subject, expected.category)
+    if expected.has_withdrawn { @withdraw(expected.subject) }
+  } catch _ {
+    fail differs
+  }
+
+  if @trace_of(expected.subject) != expected { fail differs }
+}
+
 // Makes those of a record's amendments that are still to be made before the next subject arrives.
 fn Trial.replay_due(edit self, recorded: [Amendment]) fails RestoreError {
+  claim identical((@starting_plan, @seed), old (@starting_plan, @seed))
+  claim identical((@entries, @withdrawn), old (@entries, @withdrawn))
+  claim if succeeds and (old @amendments).is_prefix_of(recorded) {
+    @amendments.is_prefix_of(recorded)
+  }
+
   for at in @amendments.size..recorded.size {
+    invariant @amendments.size == at
+    invariant if (old @amendments).is_prefix_of(recorded) { @amendments.is_prefix_of(recorded) }
+
     expected = recorded[at]
     if expected.after_subjects > @entries.size { return }
     impossible = RestoreError.impossible_amendment(at + 1)

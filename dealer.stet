@@ -61,6 +61,7 @@ pub type Dealer {
   // What's left of the latest block is just what would bring each group to its share.
   claim @block.left.size == @counts.size and every left in @block.left { left >= 0 }
   claim @block.left.sum() == @block.size - @block.dealt
+  claim @block.size % @ratio.round_size == 0
   claim every group, weight in @ratio.weights {
     @counts[group] + @block.left[group] == @rounds * weight
   }

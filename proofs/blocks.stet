@@ -157,3 +157,15 @@ proof fn sum_same_lengths(histories: [List<Outcome>], dealers: [Dealer]) {
   require every at, dealer in dealers { histories[at].size == dealer.places.size }
   claim histories.sum(history => history.size) == dealers.sum(dealer => dealer.places.size)
 }
+
+proof fn keeps_stated_bound(dealer: Dealer, design: Design) {
+  require dealer.ratio == design.ratio, dealer.latest_rounds() <= design.most_rounds
+  claim is_within(design.most_rounds, dealer.counts, design.ratio.weights)
+
+  bound_widens(dealer.latest_rounds(), design.most_rounds, dealer.counts, dealer.ratio.weights)
+}
+
+proof fn all_are_made_before(number: Int, amendments: [Amendment]) {
+  require every made in amendments { made.after_subjects < number }
+  claim made_before(number, amendments) == amendments
+}

@@ -13,7 +13,9 @@ proof fn one_more_draw(before: Dealer, open: Block, place: Place, seed: Seed) {
   spec ratio = before.ratio
   spec ticket = seed.drawn(:place, before.places.size + 1, before.category, open.left.sum())
 
-  require place.block == open.number, place.block_size == open.size
+  require place.block == open.number,
+    place.block_size == open.size,
+    open.size % ratio.round_size == 0
   require open.left.size == ratio.weights.size, 0 <= place.group < open.left.size
   require every group, weight in ratio.weights {
     (in_block(before.places, open.number, group) + open.left[group]) * ratio.round_size
@@ -30,7 +32,6 @@ proof fn one_more_draw(before: Dealer, open: Block, place: Place, seed: Seed) {
 
   if before.is_drawn_from(seed) {
     places = before.places
-    prove open.size % ratio.round_size == 0
     prove every group, left in open.left {
       left
         == open.size / ratio.round_size * ratio.weights[group]

@@ -82,6 +82,11 @@ pub proof fn near_shares_are_within(bound: Int, rounds: Int, counts: [Int], weig
   claim is_within(bound, counts, weights)
 }
 
+pub proof fn bound_widens(bound: Int, wider: Int, counts: [Int], weights: [Positive]) {
+  require counts.size == weights.size, bound <= wider, is_within(bound, counts, weights)
+  claim is_within(wider, counts, weights)
+}
+
 // Two sets of counts, added together, are within the sum of their bounds.
 pub proof fn bounds_add(
   first_bound: Int,

@@ -154,6 +154,79 @@ proof fn trace_line_ends(a: Trace, b: Trace) {
   prove trace_from(7, a, after_a)[0] == trace_from(7, b, after_b)[0]
 }
 
+// What follows the first `done` fields of an amendment's line.
+spec fn amendment_from(done: Int, each: Amendment, after: [u8]) -> List<u8> {
+  decreases 3 - done
+
+  if done < 0 or done >= 3 { return named(each.reason) + ['\n'] + after }
+
+  field = match done {
+    0 => signed_decimal(each.number)
+    1 => signed_decimal(each.after_subjects)
+    else => named(spelled_change(each.change))
+  }
+
+  field + [' '] + amendment_from(done + 1, each, after)
+}
+
+proof fn amendment_line_ends(a: Amendment, b: Amendment) {
+  require overlap(amendment_line(a), amendment_line(b))
+  claim a == b
+
+  after_a = beyond(amendment_line(a), amendment_line(b))
+  after_b = beyond(amendment_line(b), amendment_line(a))
+  prove amendment_line(a) + after_a == "amendment ".bytes + amendment_from(0, a, after_a)
+  prove amendment_line(b) + after_b == "amendment ".bytes + amendment_from(0, b, after_b)
+
+  number_ends(a.number, b.number, ' ', amendment_from(1, a, after_a), amendment_from(1, b, after_b))
+  number_ends(
+    a.after_subjects,
+    b.after_subjects,
+    ' ',
+    amendment_from(2, a, after_a),
+    amendment_from(2, b, after_b),
+  )
+  name_ends(
+    spelled_change(a.change),
+    spelled_change(b.change),
+    ' ',
+    amendment_from(3, a, after_a),
+    amendment_from(3, b, after_b),
+  )
+  name_ends(a.reason, b.reason, '\n', after_a, after_b)
+  changes_differ(a.change, b.change)
+}
+
+// The first byte tells the kinds of change apart.
+proof fn changes_differ(a: Change, b: Change) {
+  require spelled_change(a) == spelled_change(b)
+  claim a == b
+
+  change_opens(a)
+  change_opens(b)
+  if a is :set_block_sizes(sizes_a) and b is :set_block_sizes(sizes_b) {
+    prove every x in sizes_a, y in sizes_b {
+      if overlap(size_line(x), size_line(y)) { x == y }
+    } by {
+      size_line_ends(x, y)
+    }
+
+    section_ends(sizes_a, sizes_b, size_line, 's', 'i', [], [])
+  }
+}
+
+proof fn change_opens(change: Change) {
+  spec text = spelled_change(change)
+  claim match change {
+    :add_category(_) => opens(text, 'a', 'd')
+    :close_category(_) => opens(text, 'c', 'l')
+    :reopen_category(_) => opens(text, 'r', 'e')
+    :set_block_sizes(_) => text.size == 0 or opens(text, 's', 'i')
+  }
+
+  if change is :set_block_sizes(sizes) { section_opens(sizes, size_line, 's', 'i', []) }
+}
+
 // Whether a text starts with these two bytes, which tell the kinds of line apart.
 spec fn opens(text: [u8], first: u8, second: u8) -> Bool {
   text.size >= 2 and text[0] == first and text[1] == second
@@ -215,21 +288,27 @@ spec fn after_groups(plan: Plan, traces: [Trace], amendments: [Amendment]) -> Li
 }
 
 spec fn after_sizes(plan: Plan, traces: [Trace], amendments: [Amendment]) -> List<u8> {
-  plan.categories.flat_map(category_line) + traces.flat_map(trace_line)
+  plan.categories.flat_map(category_line) + after_categories(traces, amendments)
+}
+
+spec fn after_categories(traces: [Trace], amendments: [Amendment]) -> List<u8> {
+  traces.flat_map(trace_line) + amendments.flat_map(amendment_line)
 }
 
 proof fn sections_follow(plan: Plan, traces: [Trace], amendments: [Amendment]) {
-  spec last = traces.flat_map(trace_line)
+  spec last = amendments.flat_map(amendment_line)
   claim not opens(after_groups(plan, traces, amendments), 'g', 'r')
-  claim not opens(after_sizes(plan, traces, amendments), 's', 'i') and not opens(last, 'c', 'a')
+  claim not opens(after_sizes(plan, traces, amendments), 's', 'i')
+  claim not opens(after_categories(traces, amendments), 'c', 'a') and not opens(last, 's', 'u')
 
-  section_opens(traces, trace_line, 's', 'u', [])
-  section_opens(plan.categories, category_line, 'c', 'a', last)
+  section_opens(amendments, amendment_line, 'a', 'm', [])
+  section_opens(traces, trace_line, 's', 'u', last)
+  section_opens(plan.categories, category_line, 'c', 'a', after_categories(traces, amendments))
 }
 
 proof fn spellings_differ(a: Record, b: Record) {
   require spelled(a.plan, a.traces, a.amendments) == spelled(b.plan, b.traces, b.amendments)
-  claim a.plan == b.plan and a.traces == b.traces
+  claim a.plan == b.plan and a.traces == b.traces and a.amendments == b.amendments
 
   sections_follow(a.plan, a.traces, a.amendments)
   sections_follow(b.plan, b.traces, b.amendments)
@@ -275,8 +354,8 @@ proof fn spellings_differ(a: Record, b: Record) {
     category_line,
     'c',
     'a',
-    a.traces.flat_map(trace_line),
-    b.traces.flat_map(trace_line),
+    after_categories(a.traces, a.amendments),
+    after_categories(b.traces, b.amendments),
   )
   prove every x in a.traces, y in b.traces {
     if overlap(trace_line(x), trace_line(y)) { x == y }
@@ -284,5 +363,20 @@ proof fn spellings_differ(a: Record, b: Record) {
     trace_line_ends(x, y)
   }
 
-  section_ends(a.traces, b.traces, trace_line, 's', 'u', [], [])
+  section_ends(
+    a.traces,
+    b.traces,
+    trace_line,
+    's',
+    'u',
+    a.amendments.flat_map(amendment_line),
+    b.amendments.flat_map(amendment_line),
+  )
+  prove every x in a.amendments, y in b.amendments {
+    if overlap(amendment_line(x), amendment_line(y)) { x == y }
+  } by {
+    amendment_line_ends(x, y)
+  }
+
+  section_ends(a.amendments, b.amendments, amendment_line, 'a', 'm', [], [])
 }
