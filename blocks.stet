@@ -174,6 +174,9 @@ pub unique type Trial {
       and (old @amendments).is_prefix_of(@amendments)
   }
 
+  // The stated bound never falls.
+  claim every pub method { @design.most_rounds >= old @design.most_rounds }
+
 spec fn places_in(entries: [Entry], category: Text) -> [Place] {
   entries.filter(entry => entry.assignment.category == category).map(entry => entry.place)
 }
@@ -270,6 +273,8 @@ pub fn Trial.assign(edit self, subject: Str, category: Str) -> Assignment fails 
   } else {
     fails == (subject.is_blank() or not @plan.categories.has(category) or @closed.has(category))
       and not fails Refusal.alike_subject(_)
+      and (fails Refusal.closed_category(named) and named == category)
+        == (@closed.has(category) and not subject.is_blank())
       and if succeeds {
         result.category == category and result.number == old @entries.size + 1
       }
