@@ -25,18 +25,21 @@ fn main() {
 }
 ```
 
-demo/main.stet is a longer example, with a withdrawal and all the reports.
+demo/main.stet is a longer example, with a withdrawal, two amendments and all the reports.
 
 | Call | What it does |
 |-|-|
 | `Trial.new(plan, secret)` | Starts a trial. Each block size has to hold the exact ratio. The secret needs 16 to 64 bytes, or it fails with `ShortSeed` or `LongSeed`. It should be random, and must be used for one trial only. |
-| `assign(subject, category)` | Returns the subject's assignment, which is the original one if it has been asked about before. Refuses a retyped id (see below). |
+| `assign(subject, category)` | Returns the subject's assignment, which is the original one if it has been asked about before. Refuses a retyped id (see below), and a new subject in a closed category. |
 | `find(subject)`, `assignments()` | Look up one assignment, or list them in order of arrival. |
 | `withdraw(subject)`, `has_withdrawn(subject)` | Record that a subject has left, and ask. Its assignment stands, and its place stays used. |
+| `amend(change, reason)` | Adds, closes or reopens a category, or changes the block sizes (see below). |
+| `starting_plan`, `plan`, `amendments` | These fields give the plan that the trial started with, the plan now in force, and the amendments in order. |
+| `is_open(category)` | Says whether a category takes new subjects. Refuses an unknown one. |
 | `balance(category)`, `overall_balance()` | Report each group's count, the imbalance now, and the worst that's possible. |
 | `guessability(category)`, `overall_guessability()` | Report how many assignments a watcher could have guessed, and how many for certain. |
 | `trace_of(subject)`, `traces()` | Give an assignment's block, that block's size and the position in it. |
-| `save()`, `Trial.restore(saved, secret)` | Write the record as JSON, and read it back. Restoring deals every assignment again, and refuses a wrong secret or an altered record. |
+| `save()`, `Trial.restore(saved, secret)` | Write the record as JSON, and read it back. Restoring makes every assignment and amendment again, and refuses a wrong secret or an altered record. |
 
 For a trial without categories, declare just one. To balance on several factors, declare each combination, such as "Leeds, over 65".
 
@@ -45,6 +48,30 @@ For a trial without categories, declare just one. To balance on several factors,
 **If a running trial's secret is over 64 bytes, never publish its SHA-256,** even to show that the secret was fixed in advance. That hash works just as the secret does. A new trial refuses such a secret, but a saved one still restores with it.
 
 **Keep one live trial, and restore only its latest record.** A `Trial` can't be copied, so edit it where it's kept, and let tasks share it through a port (tests/sharing.tests). Where state has to be copyable, as in `shared_state` or a web page, keep the saved text instead, and restore, assign and save in one change. Nothing stops you from restoring an older record, or the same one twice, and that would deal the same places to other subjects.
+
+## Amending a trial
+```stet
+_ = trial.amend(:add_category("Hull"), "Hull has ethics approval")
+_ = trial.amend(:close_category("York"), "York is suspended for an audit")
+_ = trial.amend(:set_block_sizes([6, 9, 12]), "Blocks of 3 proved guessable")
+_ = trial.amend(:reopen_category("York"), "York passed its audit")
+saved = trial.save()  // Store this, as after any other change.
+
+for made in trial.amendments {
+  Console.print("{made.number}. {made.change}, after {made.after_subjects} subjects: {made.reason}")
+}
+```
+
+`amend` returns the `Amendment` that it recorded, or fails with an `AmendmentRefusal` and changes nothing. A blank reason is refused first, as `:blank_reason`. Groups and their ratio never change.
+
+| Change | What it does | Refused as |
+|-|-|-|
+| `:add_category(name)` | It goes last in the plan, and starts at block 1, place 1. | `:blank_category`, or `:existing_category(name)` even if that one is closed |
+| `:close_category(name)` | `assign` refuses new subjects there with `:closed_category(name)`, unless the id is blank or retyped. Asking again, looking up, tracing and withdrawing work as before, and it stays in the plan and in every report. All categories may be closed at once. | `:unknown_category(name)` or `:already_closed(name)` |
+| `:reopen_category(name)` | It goes on where it stopped, in the same block if that was unfinished. | `:unknown_category(name)` or `:already_open(name)` |
+| `:set_block_sizes(sizes)` | Applies to every category, closed and later ones included. A block begins when its first place is dealt, and one that has begun finishes at its own size. | `:same_block_sizes` for the same sizes in the same order, or `:unsound_block_sizes(error)` with the error that a new plan would get |
+
+Neither an amendment nor a refusal shows where a block ends. Versions of this package from before amendments refuse an amended record.
 
 ## Retyped ids
 Two ids are *alike* if they're equal once white space is dropped from both ends of each, and A to Z are taken as a to z. White space is whatever makes a subject blank: Unicode's spaces, tabs and line breaks, and the zero-width U+200B to U+200D, U+2060 and U+FEFF.
@@ -56,38 +83,51 @@ An id that's on record, byte for byte, gives its original assignment. `assign` r
 A saved record that already has alike ids still restores, and each of them keeps its own assignment. A refusal then gives the earliest.
 
 ## The reports
-**Imbalance** divides each group's count by its weight (in lowest terms), and takes the largest of these minus the smallest, as an exact fraction. For 1:1 it's the difference in head count. For 2:1, counts of 8 and 4 give 0, while 9 and 4 give 1/2. A category's worst possible is the largest block size divided by the sum of those weights, so blocks of up to 9 at 2:1 give 3. The whole trial's is that times the number of categories. Those who withdrew still count. `remaining_imbalance` leaves them out, and has no bound.
+**Imbalance** divides each group's count by its weight (in lowest terms), and takes the largest of these minus the smallest, as an exact fraction. For 1:1 it's the difference in head count. For 2:1, counts of 8 and 4 give 0, while 9 and 4 give 1/2. A category's worst possible is the largest block size that the trial has ever allowed, divided by the sum of those weights, so blocks of up to 9 at 2:1 give 3. It never falls. The whole trial's is that times the number of categories, closed ones included. Those who withdrew still count. `remaining_imbalance` leaves them out, and has no bound.
 
-**The watcher** knows the plan and sees each earlier assignment, but not the secret or where blocks end, and always guesses the likeliest group. A tie among n groups that includes the right one counts as 1/n of a guess. Compare `rate()` with `blind_rate`, which is what always guessing the heaviest group gets on average.
+**The watcher** knows the plan, learns of each amendment as it's made and sees each earlier assignment, but not the secret or where blocks end, and always guesses the likeliest group. A tie among n groups that includes the right one counts as 1/n of a guess. An amendment never changes the score for earlier assignments. Compare `rate()` with `blind_rate`, which is what always guessing the heaviest group gets on average.
 
 ## Checking an assignment without this package
 Let `draw(kind, n, limit)` be the HMAC-SHA-256 of the text `kind:n:category` under the secret, read as a big-endian number, modulo `limit`. Count blocks and places from 1 in each category, and indexes from 0.
-- Block n has the size at index `draw("size", n, number of sizes)` in the plan's list.
+- Block n has the size at index `draw("size", n, number of sizes)` in the list that was in force when its first place was dealt.
 - For place n, line up what's left of its block, group by group in the plan's order, and take the one at index `draw("place", n, number left)`.
+
+The saved record has all else that you need. Its `plan` is the starting plan, and if the trial was amended, its `amendments` follow the `traces`, like this one:
+
+```json
+{"number":3,"change":{"set_block_sizes":[6,9,12]},"reason":"Blocks of 3 proved guessable","after_subjects":20}
+```
+
+An amendment applies to the subjects whose `number` is greater than its `after_subjects`. So go through the traces in order, and before each one apply, in their order, the amendments that have come due.
+- The list in force is that of the latest `set_block_sizes`, or else the starting plan's. It only matters to a subject who begins a block.
+- The subject's category has to be in the starting plan or have had an `add_category`, and any `close_category` has to have been followed by a `reopen_category`.
+- No amendment resets the count of blocks or places, or changes what's left of a block.
 
 ## What's proved
 These hold for every plan, secret and order of calls, however long the trial.
-- **Blocks.** In `traces()`, every finished block has the plan's exact ratio. A block has one of the plan's sizes, and is finished before its category starts another, with no position skipped or repeated (audit.stet).
+- **Blocks.** In `traces()`, every finished block has the plan's exact ratio. A block has one of the sizes in force when it began, keeps that size, and is finished before its category starts another, with no position skipped or repeated (audit.stet).
 - **The record.** `assignments()` and `traces()` list every subject once, in order of arrival. They, `find` and `trace_of` all give the group that the subject was told, and a trace gives the place that it was dealt and whether it has withdrawn.
 - **The draws.** Every block's size and every place's group is the one that the recipe above gives, with the whole secret as the key. A secret under 16 bytes is refused, and a new trial refuses one of over 64.
-- **Balance.** No category's imbalance ever passes the bound that `balance` states, nor the whole trial's that of `overall_balance`. In both reports, the assigned and remaining counts are those of the subjects, and both imbalances are those of the counts, with the ratio in lowest terms. The fractions are in lowest terms too, so `==` compares their values.
-- **Asking again** about a subject returns the original assignment and changes nothing. Assigning one subject changes no other's assignment. A new subject is refused only if it's blank, its id is alike to one on record or its category is unknown, and a refusal changes nothing.
+- **Balance.** No category's imbalance ever passes the bound that `balance` states, nor the whole trial's that of `overall_balance`. That bound comes from the largest size ever allowed, and never falls. In both reports, the assigned and remaining counts are those of the subjects, and both imbalances are those of the counts, with the ratio in lowest terms. The fractions are in lowest terms too, so `==` compares their values.
+- **Asking again** about a subject returns the original assignment and changes nothing. Assigning one subject changes no other's assignment. A new subject is refused only if it's blank, its id is alike to one on record or its category is unknown or closed, and a refusal changes nothing.
 - **Retyped ids.** No call on a trial, new or restored, gives a place to a new id that's alike to one on record. `assign` refuses it as `:alike_subject` in any category, and gives the earliest such id. Which ids count as alike is only tested.
 - **A withdrawal** changes no assignment and reopens no place, and later arrivals get the groups that they would have had anyway (proved.stet).
-- **Saving.** A saved record has the plan, every trace and a valid seal. A record is only restored if its seal is right for the secret, and the trial then has just that plan and those traces. Any change to the plan or to a trace changes the text that's sealed.
+- **An amendment** changes no assignment, trace or block that has begun. It's refused for just the reasons above, a blank reason first, and a refusal changes nothing. Otherwise it's listed last, with its number, change, reason and count of subjects, and no call alters it or the starting plan. The plan in force and `is_open` are what the starting plan and that list give, and every subject's category was open when it arrived.
+- **Saving.** A saved record has the starting plan, every trace, every amendment and a valid seal. A record is only restored if its seal is right for the secret, and the trial then has just that starting plan, those traces and those amendments. Any change to one of them changes the text that's sealed.
 - **Guessability.** Each report counts all the assignments of its category, or of the trial, and `blind_rate` is the heaviest group's share.
 
 ## Where the proofs stop
 - That draws can't be predicted, that another secret gives other draws, and that a seal can't be forged all rest on HMAC-SHA-256, and on your keeping the secret. NOTES.md says which secrets HMAC treats as the same. Stet's docs call its implementation experimental and unreviewed.
 - The proofs are about calls that return. They don't rule out a panic, such as from running out of memory. Indexes and arithmetic that aren't proved safe are checked at run time.
-- What's proved of a restore holds because it checks the seal and every assignment on each call. Nothing can tell it that a record isn't the latest.
+- What's proved of a restore holds because it checks the seal and every assignment and amendment on each call. Nothing can tell it that a record isn't the latest.
 
 ## What's only tested
 - That a sound plan is accepted, which error an unsound one gets, and that the bounds can really be reached.
+- Which refusal an amendment gets, if its reason isn't blank, and that no answer to one shows where a block ends, which is checked against a plain trial that has no blocks.
 - That sizes and orders are equally likely, that changing any one byte of the secret changes the draws, and that draws and seals match Python's.
-- The watcher's `guessed`, `certain` and `rate()`, including ties. Short histories are checked against a version that tries every way of cutting them into blocks, and trials of 2,400 subjects in 40 categories against a plain watcher. That no other watcher does better follows from Bayes' rule if the draws are random, and isn't proved.
+- The watcher's `guessed`, `certain` and `rate()`, including ties, and that an amendment leaves them as they were. Short histories, with and without changes of size, are checked against a version that tries every way of cutting them into blocks, and trials of 2,400 subjects in 40 categories against a plain watcher. That no other watcher does better follows from Bayes' rule if the draws are random, and isn't proved.
 - Which ids are alike (ids.stet). Every Unicode character is tried at both ends of an id, and inside it.
-- That `restore` accepts every record that `save` writes, including those with alike ids or a long secret, and which error it gives for a damaged one.
+- That `restore` accepts every record that `save` writes, including those with amendments, alike ids or a long secret, and which error it gives for a damaged one. That a trial that's never amended saves the same text as it did before there were amendments.
 - That the compiler refuses a program that copies a trial (test/misuse.sh).
 
-test/large.stet assigns 500,000 subjects in 1,000 categories, which takes under a second, as does restoring them. It then retypes every id, and each is refused.
+test/large.stet assigns 500,000 subjects in 1,000 categories, which takes under a second, as does restoring them. It then retypes every id, and each is refused. A second trial has 400,000 amendments as well, and assigns no slower.

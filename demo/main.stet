@@ -1,4 +1,5 @@
-// Enrolls forty patients at two sites, with a restart halfway, and prints the reports.
+// Enrolls forty patients at two sites, with amendments and a restart halfway, and prints the
+// reports.
 
 import blocks { Group, Plan, Trial }
 
@@ -40,6 +41,8 @@ fn main() {
   var trial = Trial.new(plan, secret)
   for number in 1..=20 { enroll(edit trial, number) }
   trial.withdraw("P02")
+  _ = trial.amend(:set_block_sizes([6, 9]), "blocks of 3 proved guessable")
+  _ = trial.amend(:add_category("Hull"), "Hull has ethics approval")
 
   // A real program saves after each change, before it tells anyone the result.
   saved = trial.save()
@@ -51,5 +54,9 @@ fn main() {
     Console.print("That was place {found.position} of {found.block_size} in block {found.block}")
   }
 
-  for site in plan.categories { print_report(trial, site) }
+  for made in trial.amendments {
+    Console.print("Amendment {made.number}, after {made.after_subjects} patients: {made.change}")
+  }
+
+  for site in trial.plan.categories { print_report(trial, site) }
 }

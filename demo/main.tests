@@ -1,6 +1,6 @@
 import system { FakeLog, FakeStdout }
 
-test "the demo repeats P01's group, and reports on both sites" {
+test "the demo repeats P01's group, lists the amendments, and reports on every site" {
   var stdout = FakeStdout.new()
   code = with Console = edit stdout, Log = FakeLog.new() { main() }
   expect code == 0
@@ -8,5 +8,6 @@ test "the demo repeats P01's group, and reports on both sites" {
   printed = stdout.out.utf8_lossy()
   group = printed.lines()[0].trim_prefix("P01 at Leeds gets the ")
   expect printed.contains("P01 still gets the {group}\n")
-  expect printed.count("never more than 3\n") == 2 and printed.count("blind gets 67%\n") == 2
+  expect printed.contains("Amendment 2, after 20 patients")
+  expect printed.count("never more than 3\n") == 3 and printed.count("blind gets 67%\n") == 2
 }
