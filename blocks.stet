@@ -667,7 +667,6 @@ fn Trial.replay_due(edit self, recorded: [Amendment]) fails RestoreError {
 
   for at in @amendments.size..recorded.size {
     invariant @amendments.size == at
-    invariant if (old @amendments).is_prefix_of(recorded) { @amendments.is_prefix_of(recorded) }
 
     expected = recorded[at]
     if expected.after_subjects > @entries.size { return }

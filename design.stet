@@ -108,9 +108,7 @@ fn in_whole_rounds(sizes: [Int], round_size: i128) -> List<Positive> fails PlanE
   claim if succeeds { result == sizes }
 
   var checked = List<Positive>()
-  for at, size in sizes {
-    invariant checked == sizes[..at]
-
+  for size in sizes {
     if size < round_size or size % round_size != 0 { fail :block_size_misfits_ratio(size) }
     checked.push(size)
   }

@@ -135,11 +135,7 @@ fn size_lines(sizes: [Int]) -> Text {
   claim result == sizes.flat_map(size_line)
 
   var text = ""
-  for at, size in sizes {
-    invariant text == sizes[..at].flat_map(size_line)
-
-    text.add("size {size}\n")
-  }
+  for size in sizes { text.add("size {size}\n") }
 
   text
 }

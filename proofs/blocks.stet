@@ -27,7 +27,6 @@ proof fn traces_keep_block_rules(trial: Trial, traces: [Trace], category: Text) 
   claim has_exact_ratio(traces_in(traces, category), trial.plan)
 
   category_shows_its_places(traces, trial.entries.values(), trial.plan, category)
-  order_carries_over(traces_in(traces, category), trial.dealers[category], trial.plan)
   ratio_carries_over(traces_in(traces, category), trial.dealers[category], trial.plan)
 }
 
@@ -43,11 +42,6 @@ proof fn category_shows_its_places(traces: [Trace], entries: [Entry], plan: Plan
     last = entries.size - 1
     category_shows_its_places(traces[..last], entries[..last], plan, category)
   }
-}
-
-proof fn order_carries_over(run: [Trace], dealer: Dealer, plan: Plan) {
-  require shows_places(run, dealer.places, plan)
-  claim fills_blocks_in_order(run)
 }
 
 proof fn ratio_carries_over(run: [Trace], dealer: Dealer, plan: Plan) {

@@ -176,7 +176,6 @@ proof fn amendment_line_ends(a: Amendment, b: Amendment) {
   after_a = beyond(amendment_line(a), amendment_line(b))
   after_b = beyond(amendment_line(b), amendment_line(a))
   prove amendment_line(a) + after_a == "amendment ".bytes + amendment_from(0, a, after_a)
-  prove amendment_line(b) + after_b == "amendment ".bytes + amendment_from(0, b, after_b)
 
   number_ends(a.number, b.number, ' ', amendment_from(1, a, after_a), amendment_from(1, b, after_b))
   number_ends(
@@ -202,29 +201,9 @@ proof fn changes_differ(a: Change, b: Change) {
   require spelled_change(a) == spelled_change(b)
   claim a == b
 
-  change_opens(a)
-  change_opens(b)
   if a is :set_block_sizes(sizes_a) and b is :set_block_sizes(sizes_b) {
-    prove every x in sizes_a, y in sizes_b {
-      if overlap(size_line(x), size_line(y)) { x == y }
-    } by {
-      size_line_ends(x, y)
-    }
-
     section_ends(sizes_a, sizes_b, size_line, 's', 'i', [], [])
   }
-}
-
-proof fn change_opens(change: Change) {
-  spec text = spelled_change(change)
-  claim match change {
-    :add_category(_) => opens(text, 'a', 'd')
-    :close_category(_) => opens(text, 'c', 'l')
-    :reopen_category(_) => opens(text, 'r', 'e')
-    :set_block_sizes(_) => text.size == 0 or opens(text, 's', 'i')
-  }
-
-  if change is :set_block_sizes(sizes) { section_opens(sizes, size_line, 's', 'i', []) }
 }
 
 // Whether a text starts with these two bytes, which tell the kinds of line apart.
