@@ -1,7 +1,7 @@
 # Notes
 
 ## Open questions about the spec
-None.
+- A rename frees a name, and a category may then be added under it. The ticket doesn't say what that one deals. Drawing from its name alone would repeat the groups of the category that began with that name, which breaks rule 6. So it gets draws of its own (rule 17), by the recipe in README.md. Is that recipe acceptable? It can't change once a trial has used it.
 
 ## Rules that must always hold
 1. Every finished block has the groups in exactly my ratio, and has one of the sizes that I allowed when it began.
@@ -18,15 +18,18 @@ None.
 12. A new subject never gets a place in a category that's closed or not yet added, also in a restored record.
 13. Every amendment is on record with its reason, and is sealed. One that's refused changes nothing.
 14. Neither the list of amendments nor any answer to one shows where a block ends.
+15. A rename changes no assignment or trace that has been made, and no figure in any report.
+16. A renamed category deals the same groups, in the same blocks, as it would have without the rename.
+17. No two categories of a trial share their draws, even if they began with the same name.
 
 ## Other rules
 - The caller must restore the latest record. An older one is accepted, and the subjects that it lacks may then get other groups.
-- The caller must use each secret for one trial only. Nothing checks this, and two trials with the same secret, ratio and block sizes deal categories of the same name in the same order.
+- The caller must use each secret for one trial only. Nothing checks this, and two trials with the same secret, ratio and block sizes deal categories that began with the same name in the same order.
 - Zero bytes at the end of a secret make no difference, up to 64 bytes in all, since HMAC pads its key with zeros. Such secrets deal the same trial and restore each other's records.
 - Imbalance is the largest of the groups' counts minus the smallest, once each is divided by its weight in lowest terms.
 - Those who withdrew count toward the imbalance. The balance of those who remain is reported beside it, with no bound.
 - The watcher knows the plan, each amendment once it's made, and every earlier assignment with its category, but not the seed or where blocks end. The watcher makes the best guess that this allows.
-- Asking about a subject again under another category returns the original assignment, which names the original category. That holds even if the new category is unknown or closed, or the subject has withdrawn.
+- Asking about a subject again under another category returns the original assignment, which names the original category. That holds even if the new category is unknown or closed, or the subject has withdrawn. The name is the one that it was made under, even if another category now has it.
 - A ratio is reduced to lowest terms, so 2:2 allows a block of 2.
 - A plan needs at least two groups, one block size and one category. A name or a size that's listed twice is refused, and so is a blank name.
 - A new trial refuses a secret of over 64 bytes, but a restore accepts one. If the plan is unsound too, that's the error that's given.
