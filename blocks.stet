@@ -56,7 +56,8 @@ Refusal is Shown {
   }
 }
 
-type Entry { assignment: Assignment, place: Place }
+// Inside a trial, a category is known by its index in the plan.
+type Entry { assignment: Assignment, category: Int, place: Place }
 
 // A trial is `unique` because a copy would deal the same places again, and what was assigned on it
 // would never be recorded. Stet would otherwise make one unasked, such as for a getter's result.
@@ -68,24 +69,28 @@ pub unique type Trial {
   pub readonly amendments: List<Amendment>,
   seed: Seed,
   design: Design,
-  // By category, in the plan's order.
-  dealers: Map<Text, Dealer>,
+  // Each category's index, by its name in the plan in force.
+  indexes: Map<Text, Int>,
+  // By category.
+  dealers: List<Dealer>,
   // The categories that take no new subjects for now.
-  closed: Set<Text>,
+  closed: Set<Int>,
   // By subject, in order of arrival.
   entries: Map<Text, Entry>,
   // The earliest subject with each folded id, so that finding an alike one takes no search.
   earliest: Map<Text, Text>,
   // Who has left, and how many from each category and group. Dealing never looks at these.
   withdrawn: Set<Text>,
-  withdrawn_counts: Map<(Text, Int), Int>,
+  withdrawn_counts: Map<(Int, Int), Int>,
 }
   claim every subject in @withdrawn { @entries.has(subject) }
   claim @design.follows(@plan) and @plan.has_distinct_names()
-  claim every category: Text { @dealers.has(category) == @plan.categories.has(category) }
+  claim every name: Text { @indexes.has(name) == @plan.categories.has(name) }
+  claim every name, category in @indexes { @plan.categories.get(category) == name }
+  claim @dealers.size == @plan.categories.size
   claim every category, dealer in @dealers {
     dealer.ratio == @design.ratio
-      and dealer.category == category
+      and dealer.category == @plan.categories[category]
       and dealer.latest_rounds() <= @design.most_rounds
   }
 
@@ -94,10 +99,10 @@ pub unique type Trial {
   claim @plan.categories == categories_after(@starting_plan, @amendments)
   claim @plan.block_sizes == sizes_after(@starting_plan, @amendments)
   claim @design.size_lists == size_lists_after(@starting_plan, @amendments)
-  claim every category in @closed { @dealers.has(category) }
-  claim every category: Text {
-    is_open_after(category, @starting_plan, @amendments)
-      == (@dealers.has(category) and not @closed.has(category))
+  claim every category in @closed { 0 <= category < @dealers.size }
+  claim every name: Text {
+    is_open_after(name, @starting_plan, @amendments)
+      == (@indexes.has(name) and not @is_closed(name))
   }
 
   claim every at, made in @amendments {
@@ -108,10 +113,10 @@ pub unique type Trial {
   claim every category, dealer in @dealers {
     places_in(@entries.values(), category) == dealer.places
   }
-  claim @dealers.values().sum(dealer => dealer.places.size) == @entries.size
+  claim @dealers.sum(dealer => dealer.places.size) == @entries.size
 
   // Every place can be worked out again from the starting plan, the amendments and the seed.
-  claim every _, dealer in @dealers { dealer.is_drawn_from(@seed) }
+  claim every dealer in @dealers { dealer.is_drawn_from(@seed) }
   claim every _, entry in @entries {
     @design.size_lists.get(entry.place.size_list) is some(sizes)
       and sizes == sizes_after(@starting_plan, made_before(entry.assignment.number, @amendments))
@@ -123,7 +128,7 @@ pub unique type Trial {
   // Each subject was told the group that its place is for.
   claim every subject, entry in @entries {
     entry.assignment.subject == subject
-      and @dealers.has(entry.assignment.category)
+      and @plan.categories.get(entry.category) == entry.assignment.category
       and 0 <= entry.place.group < @plan.groups.size
       and entry.assignment.group == @plan.groups[entry.place.group].name
   }
@@ -149,7 +154,7 @@ pub unique type Trial {
   }
 
   // The counts of those who left are those of the subjects who left, by category and in all.
-  claim every category: Text, group: Int {
+  claim every category: Int, group: Int {
     (@withdrawn_counts.get((category, group)) else 0)
       == withdrawn_from(@entries.values(), @withdrawn, category, group)
   }
@@ -177,13 +182,17 @@ pub unique type Trial {
   // The stated bound never falls.
   claim every pub method { @design.most_rounds >= old @design.most_rounds }
 
-spec fn places_in(entries: [Entry], category: Text) -> [Place] {
-  entries.filter(entry => entry.assignment.category == category).map(entry => entry.place)
+spec fn Trial.is_closed(self, name: Str) -> Bool {
+  @indexes.get(name) is some(category) and @closed.has(category)
 }
 
-spec fn withdrawn_from(entries: [Entry], withdrawn: Set<Text>, category: Text, group: Int) -> Int {
+spec fn places_in(entries: [Entry], category: Int) -> [Place] {
+  entries.filter(entry => entry.category == category).map(entry => entry.place)
+}
+
+spec fn withdrawn_from(entries: [Entry], withdrawn: Set<Text>, category: Int, group: Int) -> Int {
   entries.count(
-    entry => entry.assignment.category == category
+    entry => entry.category == category
       and entry.place.group == group
       and withdrawn.has(entry.assignment.subject)
   )
@@ -193,7 +202,7 @@ spec fn withdrawn_in_all(entries: [Entry], withdrawn: Set<Text>, group: Int) -> 
   entries.count(entry => entry.place.group == group and withdrawn.has(entry.assignment.subject))
 }
 
-spec fn total_for(counts: [MapEntry<(Text, Int), Int>], group: Int) -> Int {
+spec fn total_for(counts: [MapEntry<(Int, Int), Int>], group: Int) -> Int {
   counts.sum(each => if each.key.1 == group { each.value } else { 0 })
 }
 
@@ -223,8 +232,8 @@ fn Trial.empty(take plan: Plan, secret: [u8]) -> Trial fails PlanError | ShortSe
   claim if succeeds { result.seed.is_from(secret) }
 
   design = Design(plan)
-  var dealers = Map<Text, Dealer>()
-  for category in plan.categories { dealers[category] = Dealer(design.ratio, category) }
+  var indexes = Map<Text, Int>()
+  for category, name in plan.categories { indexes[name] = category }
 
   Trial {
     plan,
@@ -232,7 +241,8 @@ fn Trial.empty(take plan: Plan, secret: [u8]) -> Trial fails PlanError | ShortSe
     amendments: [],
     seed: Seed(secret),
     design,
-    dealers,
+    indexes,
+    dealers: plan.categories.map(name => Dealer(design.ratio, name)),
     closed: Set(),
     entries: Map(),
     earliest: Map(),
@@ -271,10 +281,10 @@ pub fn Trial.assign(edit self, subject: Str, category: Str) -> Assignment fails 
   } else if any other, _ in old @entries { are_alike(subject, other) } {
     fails Refusal.alike_subject(named) and (old self).is_earliest_alike(named, subject)
   } else {
-    fails == (subject.is_blank() or not @plan.categories.has(category) or @closed.has(category))
+    fails == (subject.is_blank() or not @plan.categories.has(category) or @is_closed(category))
       and not fails Refusal.alike_subject(_)
       and (fails Refusal.closed_category(named) and named == category)
-        == (@closed.has(category) and not subject.is_blank())
+        == (@is_closed(category) and not subject.is_blank())
       and if succeeds {
         result.category == category and result.number == old @entries.size + 1
       }
@@ -305,21 +315,21 @@ fn Trial.give_place(edit self, subject: Str, category: Str) -> Assignment fails 
   proved require not @entries.has(subject)
 
   if subject.is_blank() { fail :blank_subject }
-  edit dealer = @dealers.get(category) else fail :unknown_category(category)
-  if @closed.has(category) { fail :closed_category(category) }
-  place = dealer.deal(@design, @seed)
+  index = @indexes.get(category) else fail :unknown_category(category)
+  if @closed.has(index) { fail :closed_category(category) }
+  place = @dealers[index].deal(@design, @seed)
   group = @plan.groups[place.group].name
   assignment = Assignment { number: @entries.size + 1, subject, category, group }
-  @entries[subject] = Entry { assignment, place }
+  @entries[subject] = Entry { assignment, category: index, place }
   _ = @earliest.get_or_insert(ids.folded(subject), subject)
   proof all_are_made_before(assignment.number, @amendments)
   spec entry = @entries[subject]
   prove @entries.values() == (old @entries).values() + [entry]
-  prove every name: Text {
-    places_in(@entries.values(), name)
-      == places_in((old @entries).values(), name) + if name == category { [place] } else { [] }
+  prove every other: Int {
+    places_in(@entries.values(), other)
+      == places_in((old @entries).values(), other) + if other == index { [place] } else { [] }
   } by {
-    one_more_entry((old @entries).values(), entry, name)
+    one_more_entry((old @entries).values(), entry, other)
   }
 
   assignment
@@ -337,7 +347,7 @@ pub fn Trial.withdraw(edit self, subject: Str) fails Refusal {
 
   entry = @entries.get(subject) else fail :unknown_subject(subject)
   if @withdrawn.add(subject) {
-    @withdrawn_counts.increment((entry.assignment.category, entry.place.group))
+    @withdrawn_counts.increment((entry.category, entry.place.group))
     proof one_more_leaves(old self, subject, @withdrawn)
   }
 }
@@ -352,7 +362,7 @@ pub fn Trial.has_withdrawn(self, subject: Str) -> Bool {
 pub spec fn Trial.same_but_for_withdrawals(self, other: Trial) -> Bool {
   identical((@plan, @seed, @design), (other.plan, other.seed, other.design))
     and identical((@starting_plan, @amendments), (other.starting_plan, other.amendments))
-    and identical(@dealers, other.dealers)
+    and identical((@indexes, @dealers), (other.indexes, other.dealers))
     and identical(@closed, other.closed)
     and identical(@entries, other.entries)
     and identical(@earliest, other.earliest)
@@ -380,17 +390,18 @@ pub fn Trial.amend(edit self, change: Change, reason: Str) -> Amendment fails Am
   match change {
     :add_category(name) => {
       if name.is_blank() { fail :blank_category }
-      if @dealers.has(name) { fail :existing_category(name) }
+      if @indexes.has(name) { fail :existing_category(name) }
+      @indexes[name] = @plan.categories.size
       @plan.categories.push(name)
-      @dealers[name] = Dealer(@design.ratio, name)
+      @dealers.push(Dealer(@design.ratio, name))
     }
     :close_category(name) => {
-      if not @dealers.has(name) { fail :unknown_category(name) }
-      if not @closed.add(name) { fail :already_closed(name) }
+      category = @indexes.get(name) else fail :unknown_category(name)
+      if not @closed.add(category) { fail :already_closed(name) }
     }
     :reopen_category(name) => {
-      if not @dealers.has(name) { fail :unknown_category(name) }
-      if not @closed.swap_remove(name) { fail :already_open(name) }
+      category = @indexes.get(name) else fail :unknown_category(name)
+      if not @closed.swap_remove(category) { fail :already_open(name) }
     }
     :set_block_sizes(sizes) => {
       if sizes == @plan.block_sizes { fail :same_block_sizes }
@@ -407,8 +418,8 @@ pub fn Trial.amend(edit self, change: Change, reason: Str) -> Amendment fails Am
 spec fn Trial.allows(self, change: Change) -> Bool {
   match change {
     :add_category(name) => not name.is_blank() and not @plan.categories.has(name)
-    :close_category(name) => @plan.categories.has(name) and not @closed.has(name)
-    :reopen_category(name) => @closed.has(name)
+    :close_category(name) => @plan.categories.has(name) and not @is_closed(name)
+    :reopen_category(name) => @is_closed(name)
     :set_block_sizes(sizes) => sizes != @plan.block_sizes and @design.ratio.accepts(sizes)
   }
 }
@@ -420,8 +431,8 @@ pub fn Trial.is_open(self, category: Str) -> Bool fails Refusal {
     result == is_open_after(category, @starting_plan, @amendments)
   }
 
-  if not @dealers.has(category) { fail :unknown_category(category) }
-  not @closed.has(category)
+  index = @indexes.get(category) else fail :unknown_category(category)
+  not @closed.has(index)
 }
 
 // Returns where a subject's assignment came from, or none if it has none. A trace says where its
@@ -490,23 +501,25 @@ pub fn Trial.balance(self, category: Str) -> Balance fails Refusal {
   claim if succeeds {
     result.imbalance.is_at_most(result.worst_possible)
       and result.worst_possible == @design.most_rounds
-      and is_imbalance(result.imbalance, @dealers[category].counts, @design.ratio.weights)
+      and is_imbalance(result.imbalance, @dealers[@indexes[category]].counts, @design.ratio.weights)
   }
 
   claim if succeeds {
     every group, tally in result.tallies {
       tally.group == @plan.groups[group].name
         and tally.assigned
-          == places_in(@entries.values(), category).count(place => place.group == group)
+          == places_in(@entries.values(), @indexes[category]).count(place => place.group == group)
         and tally.remaining
-          == tally.assigned - withdrawn_from(@entries.values(), @withdrawn, category, group)
+          == tally.assigned
+            - withdrawn_from(@entries.values(), @withdrawn, @indexes[category], group)
     }
   }
 
-  dealer = @dealers.get(category) else fail :unknown_category(category)
+  index = @indexes.get(category) else fail :unknown_category(category)
+  dealer = @dealers[index]
   proof keeps_stated_bound(dealer, @design)
   withdrawn =
-    List.filled_by(dealer.counts.size, group => @withdrawn_counts.get((category, group)) else 0)
+    List.filled_by(dealer.counts.size, group => @withdrawn_counts.get((index, group)) else 0)
   balance.of_counts(
     @plan.groups, @design.ratio.weights, dealer.counts, withdrawn, @design.most_rounds,
   )
@@ -525,17 +538,17 @@ pub fn Trial.overall_balance(self) -> Balance {
   }
 
   var assigned = List.filled(@plan.groups.size, 0)
-  for at, category in @plan.categories {
+  for at, dealer in @dealers {
     invariant assigned.size == @plan.groups.size
     invariant is_within(@design.most_rounds * at, assigned, @design.ratio.weights)
     invariant every group, count in assigned {
-      count == assigned_among(@entries.values(), @plan.categories[..at], group)
+      count == assigned_among(@entries.values(), at, group)
     }
 
     spec before = assigned
-    counts = @dealers[category].counts
+    counts = dealer.counts
     assigned = List.filled_by(counts.size, group => assigned[group] + counts[group])
-    proof keeps_stated_bound(@dealers[category], @design)
+    proof keeps_stated_bound(dealer, @design)
     proof bounds_add(
       @design.most_rounds * at,
       before,
@@ -545,7 +558,7 @@ pub fn Trial.overall_balance(self) -> Balance {
       @design.ratio.weights,
     )
 
-    proof one_more_category(@entries.values(), @plan.categories, at)
+    proof one_more_category(@entries.values(), at)
   }
 
   proof categories_cover_everyone(self)
@@ -554,7 +567,7 @@ pub fn Trial.overall_balance(self) -> Balance {
   balance.of_counts(@plan.groups, @design.ratio.weights, assigned, withdrawn, worst_possible)
 }
 
-fn totals_by_group(counts: Map<(Text, Int), Int>, groups: Size) -> List<Int> {
+fn totals_by_group(counts: Map<(Int, Int), Int>, groups: Size) -> List<Int> {
   claim result.size == groups
   claim every group, total in result { total == total_for(counts.entry_list(), group) }
 
@@ -569,13 +582,13 @@ fn totals_by_group(counts: Map<(Text, Int), Int>, groups: Size) -> List<Int> {
 pub fn Trial.guessability(self, category: Str) -> Guessability fails Refusal {
   claim fails == not @plan.categories.has(category)
   claim if succeeds {
-    result.assignments == places_in(@entries.values(), category).size
+    result.assignments == places_in(@entries.values(), @indexes[category]).size
       and 0 <= result.certain <= result.assignments
       and watcher.is_heaviest_share(result.blind_rate, @design.ratio)
   }
 
-  dealer = @dealers.get(category) else fail :unknown_category(category)
-  watcher.score(@design, [dealer.history()])
+  index = @indexes.get(category) else fail :unknown_category(category)
+  watcher.score(@design, [@dealers[index].history()])
 }
 
 // Reports the same for all categories together, for a watcher who knows each arrival's category.
@@ -583,8 +596,8 @@ pub fn Trial.overall_guessability(self) -> Guessability {
   claim result.assignments == @entries.size and 0 <= result.certain <= result.assignments
   claim watcher.is_heaviest_share(result.blind_rate, @design.ratio)
 
-  histories = @dealers.map((_, dealer) => dealer.history())
-  proof sum_same_lengths(histories, @dealers.values())
+  histories = @dealers.map(dealer => dealer.history())
+  proof sum_same_lengths(histories, @dealers)
   watcher.score(@design, histories)
 }
 

@@ -1,9 +1,8 @@
 part of blocks
 
-proof fn one_more_entry(entries: [Entry], entry: Entry, category: Text) {
+proof fn one_more_entry(entries: [Entry], entry: Entry, category: Int) {
   claim places_in(entries + [entry], category)
-    == places_in(entries, category)
-      + if entry.assignment.category == category { [entry.place] } else { [] }
+    == places_in(entries, category) + if entry.category == category { [entry.place] } else { [] }
 }
 
 // Whether these traces show these places, one for one.
@@ -26,21 +25,29 @@ proof fn traces_keep_block_rules(trial: Trial, traces: [Trace], category: Text) 
   claim fills_blocks_in_order(traces_in(traces, category))
   claim has_exact_ratio(traces_in(traces, category), trial.plan)
 
-  category_shows_its_places(traces, trial.entries.values(), trial.plan, category)
-  ratio_carries_over(traces_in(traces, category), trial.dealers[category], trial.plan)
+  index = trial.indexes[category]
+  category_shows_its_places(traces, trial.entries.values(), trial.plan, category, index)
+  ratio_carries_over(traces_in(traces, category), trial.dealers[index], trial.plan)
 }
 
-proof fn category_shows_its_places(traces: [Trace], entries: [Entry], plan: Plan, category: Text) {
+proof fn category_shows_its_places(
+  traces: [Trace],
+  entries: [Entry],
+  plan: Plan,
+  category: Text,
+  index: Int,
+) {
   require traces.size == entries.size
   require every at, entry in entries {
-    traces[at].category == entry.assignment.category and shows_place(traces[at], entry.place, plan)
+    (traces[at].category == category) == (entry.category == index)
+      and shows_place(traces[at], entry.place, plan)
   }
 
-  claim shows_places(traces_in(traces, category), places_in(entries, category), plan)
+  claim shows_places(traces_in(traces, category), places_in(entries, index), plan)
 
   if entries.size > 0 {
     last = entries.size - 1
-    category_shows_its_places(traces[..last], entries[..last], plan, category)
+    category_shows_its_places(traces[..last], entries[..last], plan, category, index)
   }
 }
 
@@ -108,10 +115,10 @@ proof fn one_more_leaves(trial: Trial, subject: Text, after: Set<Text>) {
 
   spec entries = trial.entries.values()
   spec leaver = trial.entries[subject]
-  claim every category: Text, group: Int {
+  claim every category: Int, group: Int {
     withdrawn_from(entries, after, category, group)
       == withdrawn_from(entries, trial.withdrawn, category, group)
-        + Int(category == leaver.assignment.category and group == leaver.place.group)
+        + Int(category == leaver.category and group == leaver.place.group)
   }
 
   claim every group: Int {
@@ -123,25 +130,24 @@ proof fn one_more_leaves(trial: Trial, subject: Text, after: Set<Text>) {
   prove every other, entry in entries { other == at or entry.assignment.subject != subject }
 }
 
-spec fn assigned_among(entries: [Entry], categories: [Text], group: Int) -> Int {
-  entries.count(entry => entry.place.group == group and categories.has(entry.assignment.category))
+// How many a group has been assigned in the plan's first few categories.
+spec fn assigned_among(entries: [Entry], categories: Int, group: Int) -> Int {
+  entries.count(entry => entry.place.group == group and 0 <= entry.category < categories)
 }
 
-// No category is listed twice, so adding up the categories counts nobody twice.
-proof fn one_more_category(entries: [Entry], categories: [Text], at: Int) {
-  require 0 <= at < categories.size, not categories[..at].has(categories[at])
+proof fn one_more_category(entries: [Entry], at: Int) {
+  require at >= 0
   claim every group: Int {
-    assigned_among(entries, categories[..at + 1], group)
-      == assigned_among(entries, categories[..at], group)
-        + places_in(entries, categories[at]).count(place => place.group == group)
+    assigned_among(entries, at + 1, group)
+      == assigned_among(entries, at, group)
+        + places_in(entries, at).count(place => place.group == group)
   }
 }
 
 proof fn categories_cover_everyone(trial: Trial) {
   spec entries = trial.entries.values()
-  spec categories = trial.plan.categories
   claim every group: Int {
-    assigned_among(entries, categories[..categories.size], group)
+    assigned_among(entries, trial.dealers.size, group)
       == entries.count(entry => entry.place.group == group)
   }
 }
