@@ -14,7 +14,7 @@ import ./fraction
 import ./ids { are_alike }
 import ./imbalance { bound_widens, bounds_add, is_imbalance, is_within }
 import ./record
-import ./seed { Seed, max_new_seed_size }
+import ./seed { Seed, Stream, max_new_seed_size }
 import ./watcher
 
 pub type Plan = design.Plan
@@ -90,7 +90,7 @@ pub unique type Trial {
   claim @dealers.size == @plan.categories.size
   claim every category, dealer in @dealers {
     dealer.ratio == @design.ratio
-      and dealer.category == @plan.categories[category]
+      and dealer.stream == Stream { first_name: @plan.categories[category] }
       and dealer.latest_rounds() <= @design.most_rounds
   }
 
@@ -118,10 +118,11 @@ pub unique type Trial {
   // Every place can be worked out again from the starting plan, the amendments and the seed.
   claim every dealer in @dealers { dealer.is_drawn_from(@seed) }
   claim every _, entry in @entries {
-    @design.size_lists.get(entry.place.size_list) is some(sizes)
+    0 <= entry.category < @dealers.size
+      and @design.size_lists.get(entry.place.size_list) is some(sizes)
       and sizes == sizes_after(@starting_plan, made_before(entry.assignment.number, @amendments))
       and if entry.place.position == 1 {
-        has_drawn_size(entry.place, sizes, entry.assignment.category, @seed)
+        has_drawn_size(entry.place, sizes, @dealers[entry.category].stream, @seed)
       }
   }
 
@@ -242,7 +243,7 @@ fn Trial.empty(take plan: Plan, secret: [u8]) -> Trial fails PlanError | ShortSe
     seed: Seed(secret),
     design,
     indexes,
-    dealers: plan.categories.map(name => Dealer(design.ratio, name)),
+    dealers: plan.categories.map(name => Dealer(design.ratio, Stream { first_name: name })),
     closed: Set(),
     entries: Map(),
     earliest: Map(),
@@ -393,7 +394,7 @@ pub fn Trial.amend(edit self, change: Change, reason: Str) -> Amendment fails Am
       if @indexes.has(name) { fail :existing_category(name) }
       @indexes[name] = @plan.categories.size
       @plan.categories.push(name)
-      @dealers.push(Dealer(@design.ratio, name))
+      @dealers.push(Dealer(@design.ratio, Stream { first_name: name }))
     }
     :close_category(name) => {
       category = @indexes.get(name) else fail :unknown_category(name)

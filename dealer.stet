@@ -7,7 +7,7 @@ part proofs/dealer
 
 import ./design { Design, Ratio }
 import ./imbalance { is_within, near_shares_are_within }
-import ./seed { Seed }
+import ./seed { Seed, Stream }
 
 // A place that has been dealt. The group is an index into the plan's groups, while blocks and the
 // positions in them are numbered from 1.
@@ -29,7 +29,7 @@ type Block { number: Int, size: Int, dealt: Int, left: List<Int> }
 
 pub type Dealer {
   pub readonly ratio: Ratio,
-  pub readonly category: Text,
+  pub readonly stream: Stream,
   pub readonly places: List<Place>,
   // How many places each group has been dealt.
   pub readonly counts: List<Int>,
@@ -106,26 +106,26 @@ pub spec fn comes_next(before: Place, after: Place) -> Bool {
 }
 
 // Whether a place's block has the size that README.md's recipe draws from this list.
-pub spec fn has_drawn_size(place: Place, sizes: [Int], category: Text, seed: Seed) -> Bool {
-  sizes.get(seed.drawn(:size, place.block, category, sizes.size)) is some(size)
+pub spec fn has_drawn_size(place: Place, sizes: [Int], stream: Stream, seed: Seed) -> Bool {
+  sizes.get(seed.drawn(:size, place.block, stream, sizes.size)) is some(size)
     and place.block_size == size
 }
 
 // Whether every place so far is for the group that this seed gives.
 pub spec fn Dealer.is_drawn_from(self, seed: Seed) -> Bool {
-  are_drawn(@places, @ratio, @category, seed)
+  are_drawn(@places, @ratio, @stream, seed)
 }
 
-spec fn are_drawn(places: [Place], ratio: Ratio, category: Text, seed: Seed) -> Bool {
+spec fn are_drawn(places: [Place], ratio: Ratio, stream: Stream, seed: Seed) -> Bool {
   opaque
-  every at, place in places { is_drawn(place, places[..at], ratio, category, seed) }
+  every at, place in places { is_drawn(place, places[..at], ratio, stream, seed) }
 }
 
 // Whether a place is for the group that README.md's recipe gives, after these earlier ones.
-spec fn is_drawn(place: Place, earlier: [Place], ratio: Ratio, category: Text, seed: Seed) -> Bool {
+spec fn is_drawn(place: Place, earlier: [Place], ratio: Ratio, stream: Stream, seed: Seed) -> Bool {
   opaque
   left = left_in(place.block, place.block_size, earlier, ratio)
-  ticket = seed.drawn(:place, earlier.size + 1, category, left.sum())
+  ticket = seed.drawn(:place, earlier.size + 1, stream, left.sum())
   0 <= place.group < left.size
     and left[..place.group].sum() <= ticket < left[..place.group].sum() + left[place.group]
 }
@@ -138,13 +138,13 @@ spec fn left_in(block: Int, size: Int, places: [Place], ratio: Ratio) -> [Int] {
   )
 }
 
-pub fn Dealer.new(take ratio: Ratio, take category: Text) -> Dealer {
-  claim result.ratio == old ratio and result.category == old category and result.places.size == 0
+pub fn Dealer.new(take ratio: Ratio, take stream: Stream) -> Dealer {
+  claim result.ratio == old ratio and result.stream == old stream and result.places.size == 0
   claim result.latest_rounds() == 0
 
   zeros = List.filled(ratio.weights.size, 0)
   block = Block { number: 0, size: 0, dealt: 0, left: zeros }
-  Dealer { ratio, category, places: [], counts: zeros, rounds: 0, block }
+  Dealer { ratio, stream, places: [], counts: zeros, rounds: 0, block }
 }
 
 pub fn Dealer.history(self) -> List<Outcome> {
@@ -160,10 +160,10 @@ pub fn Dealer.history(self) -> List<Outcome> {
 pub fn Dealer.deal(edit self, design: Design, seed: Seed) -> Place {
   proved require design.ratio == @ratio
   claim @places == old @places + [result] and result.size_list == design.size_lists.size - 1
-  claim @ratio == old @ratio and @category == old @category
+  claim @ratio == old @ratio and @stream == old @stream
   claim if (old self).is_drawn_from(seed) { @is_drawn_from(seed) }
   claim if result.position == 1 {
-    has_drawn_size(result, design.block_sizes(), @category, seed)
+    has_drawn_size(result, design.block_sizes(), @stream, seed)
       and @latest_rounds() <= design.most_rounds
   } else {
     @latest_rounds() == (old self).latest_rounds()
@@ -172,13 +172,13 @@ pub fn Dealer.deal(edit self, design: Design, seed: Seed) -> Place {
   if @block.dealt == @block.size {
     number = @block.number + 1
     sizes = design.block_sizes()
-    size = sizes[seed.draw(:size, number, @category, sizes.size)]
+    size = sizes[seed.draw(:size, number, @stream, sizes.size)]
     @block = new_block(@ratio, number, size)
     @rounds += size / @ratio.round_size
   }
 
   spec open = @block
-  ticket = seed.draw(:place, @places.size + 1, @category, @block.size - @block.dealt)
+  ticket = seed.draw(:place, @places.size + 1, @stream, @block.size - @block.dealt)
   group = holder_of(ticket, @block.left)
   @block.left[group] -= 1
   @block.dealt += 1

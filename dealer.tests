@@ -5,7 +5,7 @@ import ./imbalance { imbalance }
 fn deal_many(weights: [Int], sizes: [Int], count: Int, seed_number: Int = 0) -> List<Place> {
   seed = Seed(secret(seed_number))
   design = Design(plan_of(weights, sizes))
-  var dealer = Dealer(design.ratio, "all")
+  var dealer = Dealer(design.ratio, Stream { first_name: "all" })
   for _ in 0..count { _ = dealer.deal(design, seed) }
   dealer.places
 }
@@ -53,7 +53,7 @@ test "the stated bound is the worst imbalance that really occurs" {
   (weights, sizes, bound) = each(([1, 1], [2, 6], 3), ([2, 1], [6, 3], 2), ([4, 6], [5, 10], 2))
   seed = Seed(secret())
   design = Design(plan_of(weights, sizes))
-  var dealer = Dealer(design.ratio, "all"), is_reached = false
+  var dealer = Dealer(design.ratio, Stream { first_name: "all" }), is_reached = false
   expect design.most_rounds == bound
   for _ in 0..5000 {
     _ = dealer.deal(design, seed)
@@ -69,7 +69,7 @@ test "a block that has begun keeps its size, and the next takes the sizes then i
   seed = Seed(secret())
   changed_at = each(1..=4)
   var design = Design(plan_of([1, 1], [4]))
-  var dealer = Dealer(design.ratio, "all")
+  var dealer = Dealer(design.ratio, Stream { first_name: "all" })
   for at in 0..8 {
     if at == changed_at { design.change_sizes([2]) }
     _ = dealer.deal(design, seed)

@@ -28,6 +28,14 @@ LongSeed is Shown {
 // A block's size, or the group that gets a place.
 pub type Choice = size | place
 
+// What sets one category's draws apart from another's. It's fixed when the category begins.
+pub data Stream {
+  first_name: Text,
+  // How many of the trial's earlier categories began with that name. If it were left out, whoever
+  // had seen their groups would know this one's.
+  namesakes: Int = 0,
+}
+
 pub type Seed { secret: List<u8> } where secret.size >= min_seed_size
 
 pub fn Seed.new(secret: [u8]) -> Seed fails ShortSeed {
@@ -41,24 +49,36 @@ pub fn Seed.new(secret: [u8]) -> Seed fails ShortSeed {
 // Whether this seed is all of this secret.
 pub spec fn Seed.is_from(self, secret: [u8]) -> Bool { @secret == secret }
 
-// Draws a number below limit, for the category's block or place that has this number.
+// Draws a number below limit, for the stream's block or place that has this number.
 //
 // This uses HMAC because an ordinary generator's next output can be worked out from its earlier
 // ones. All 256 bits go into the remainder, so its bias is under one part in 2^192.
-pub fn Seed.draw(self, choice: Choice, number: Int, category: Str, limit: Int) -> Int {
+pub fn Seed.draw(self, choice: Choice, number: Int, stream: Stream, limit: Int) -> Int {
   require limit >= 1
   claim 0 <= result < limit
-  claim result == @drawn(choice, number, category, limit)
+  claim result == @drawn(choice, number, stream, limit)
 
-  remainder_of(sha256.hmac_bytes(@secret, "{choice.name}:{number}:{category}"), limit)
+  // The count goes before the name, since anything that came after could be part of another name.
+  message = if stream.namesakes == 0 {
+    "{choice.name}:{number}:{stream.first_name}"
+  } else {
+    "{choice.name}+{stream.namesakes}:{number}:{stream.first_name}"
+  }
+
+  remainder_of(sha256.hmac_bytes(@secret, message), limit)
 }
 
 // A draw, as README.md defines it.
-pub spec fn Seed.drawn(self, choice: Choice, number: Int, category: [u8], limit: Int) -> Int {
+pub spec fn Seed.drawn(self, choice: Choice, number: Int, stream: Stream, limit: Int) -> Int {
   opaque
-  kind = if choice == :size { "size:" } else { "place:" }
-  message = kind.bytes + signed_decimal(number) + ":".bytes + category
-  big_endian(sha256.hmac_of(@secret, message)) % max(limit, 1)
+  big_endian(sha256.hmac_of(@secret, message_for(choice, number, stream))) % max(limit, 1)
+}
+
+spec fn message_for(choice: Choice, number: Int, stream: Stream) -> List<u8> {
+  kind = if choice == :size { "size" } else { "place" }
+  rest = [':'] + signed_decimal(number) + [':'] + stream.first_name.bytes
+  if stream.namesakes == 0 { return kind.bytes + rest }
+  kind.bytes + ['+'] + signed_decimal(stream.namesakes) + rest
 }
 
 fn remainder_of(digest: [u8; 32], limit: Int) -> Int {

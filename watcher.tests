@@ -1,12 +1,12 @@
 import ./dealer { Dealer }
 import ./helpers { plan_of, secret }
-import ./seed { Seed }
+import ./seed { Seed, Stream }
 
 fn is_close(a: F64, b: F64) -> Bool { (a - b).abs() < 1e-9 }
 
 fn dealt(design: Design, count: Int, seed_number: Int) -> List<Int> {
   seed = Seed(secret(seed_number))
-  var dealer = Dealer(design.ratio, "all")
+  var dealer = Dealer(design.ratio, Stream { first_name: "all" })
   for _ in 0..count { _ = dealer.deal(design, seed) }
   dealer.places.map(place => place.group)
 }
@@ -122,7 +122,9 @@ test "so does a watcher of sizes that keep changing" {
   seed = Seed(secret(each(0..10)))
   places_per_list = each(1, 2, 3, 5)
   var design = Design(plan_of([2, 1], [15]))
-  var dealer = Dealer(design.ratio, "all"), allowed = List<List<Int>>(), groups = List<Int>()
+  var dealer = Dealer(design.ratio, Stream { first_name: "all" })
+  var allowed = List<List<Int>>()
+  var groups = List<Int>()
   var guessed = 0.0, certain = 0
   for at in 0..20 {
     allowed.push(lists[at / places_per_list % lists.size])

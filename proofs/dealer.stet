@@ -11,7 +11,7 @@ proof fn none_left(left: [Int]) {
 // just what the earlier places leave.
 proof fn one_more_draw(before: Dealer, open: Block, place: Place, seed: Seed) {
   spec ratio = before.ratio
-  spec ticket = seed.drawn(:place, before.places.size + 1, before.category, open.left.sum())
+  spec ticket = seed.drawn(:place, before.places.size + 1, before.stream, open.left.sum())
 
   require place.block == open.number,
     place.block_size == open.size,
@@ -27,7 +27,7 @@ proof fn one_more_draw(before: Dealer, open: Block, place: Place, seed: Seed) {
     < open.left[..place.group].sum() + open.left[place.group]
 
   claim if before.is_drawn_from(seed) {
-    are_drawn(before.places + [place], ratio, before.category, seed)
+    are_drawn(before.places + [place], ratio, before.stream, seed)
   }
 
   if before.is_drawn_from(seed) {
