@@ -8,6 +8,8 @@ pub type Change =
   | reopen_category(Text)
   // For every block that begins from now on, in any category.
   | set_block_sizes(List<Int>)
+  // It's still the same category, and its old name becomes free.
+  | rename_category(from: Text, to: Text)
 
 pub data Amendment {
   // Counts the trial's amendments from 1.
@@ -52,14 +54,32 @@ pub spec fn made_before(number: Int, amendments: [Amendment]) -> [Amendment] {
 pub spec fn categories_after(start: Plan, amendments: [Amendment]) -> [Text] {
   last = amendments.last() else return start.categories
   earlier = categories_after(start, amendments[..amendments.size - 1])
+  match last.change {
+    :add_category(name) => earlier + [name]
+    :rename_category(from, to) => earlier.map(name => if name == from { to } else { name })
+    else => earlier
+  }
+}
+
+// The name that each category began with, in the plan's order.
+pub spec fn first_names_after(start: Plan, amendments: [Amendment]) -> [Text] {
+  last = amendments.last() else return start.categories
+  earlier = first_names_after(start, amendments[..amendments.size - 1])
   if last.change is :add_category(name) { earlier + [name] } else { earlier }
+}
+
+// The index of the category that had this name when the subject with this number arrived.
+pub spec fn category_at(number: Int, name: Text, start: Plan, amendments: [Amendment]) -> Int? {
+  categories_after(start, made_before(number, amendments)).find(name)
 }
 
 pub spec fn is_open_after(category: Text, start: Plan, amendments: [Amendment]) -> Bool {
   last = amendments.last() else return start.categories.has(category)
   match last.change {
     :add_category(name) | :reopen_category(name) if name == category => true
-    :close_category(name) if name == category => false
+    :rename_category(from, to) if to == category =>
+      is_open_after(from, start, amendments[..amendments.size - 1])
+    :close_category(name) | :rename_category(name, _) if name == category => false
     else => is_open_after(category, start, amendments[..amendments.size - 1])
   }
 }

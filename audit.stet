@@ -1,11 +1,17 @@
 // The block rules, as an auditor would check them with only the saved record in hand.
 
-import ./amendment { Amendment, made_before, sizes_after }
+import ./amendment { Amendment, category_at, made_before, sizes_after }
 import ./design { Plan }
 import ./record { Trace }
 
-pub spec fn traces_in(traces: [Trace], category: Text) -> [Trace] {
-  traces.filter(each => each.category == category)
+// The traces of the category at this index, under whichever name they came.
+pub spec fn traces_in(
+  traces: [Trace],
+  category: Int,
+  start: Plan,
+  amendments: [Amendment],
+) -> [Trace] {
+  traces.filter(each => category_at(each.number, each.category, start, amendments) == category)
 }
 
 // Whether each block begins with one of the sizes that were then in force.

@@ -5,7 +5,10 @@ pub module
 
 part proofs/blocks
 
-import ./amendment { categories_after, is_open_after, made_before, size_lists_after, sizes_after }
+import ./amendment {
+  categories_after, category_at, first_names_after, is_open_after, made_before, size_lists_after,
+  sizes_after,
+}
 import ./audit { begins_allowed_blocks, fills_blocks_in_order, has_exact_ratio, traces_in }
 import ./balance
 import ./dealer { Dealer, Outcome, Place, comes_next, has_drawn_size, in_block }
@@ -73,6 +76,8 @@ pub unique type Trial {
   indexes: Map<Text, Int>,
   // By category.
   dealers: List<Dealer>,
+  // How many categories began with each name.
+  first_names: Map<Text, Int>,
   // The categories that take no new subjects for now.
   closed: Set<Int>,
   // By subject, in order of arrival.
@@ -88,10 +93,8 @@ pub unique type Trial {
   claim every name: Text { @indexes.has(name) == @plan.categories.has(name) }
   claim every name, category in @indexes { @plan.categories.get(category) == name }
   claim @dealers.size == @plan.categories.size
-  claim every category, dealer in @dealers {
-    dealer.ratio == @design.ratio
-      and dealer.stream == Stream { first_name: @plan.categories[category] }
-      and dealer.latest_rounds() <= @design.most_rounds
+  claim every dealer in @dealers {
+    dealer.ratio == @design.ratio and dealer.latest_rounds() <= @design.most_rounds
   }
 
   // The plan in force is the starting plan, as amended.
@@ -115,6 +118,19 @@ pub unique type Trial {
   }
   claim @dealers.sum(dealer => dealer.places.size) == @entries.size
 
+  // A category draws from the name that it began with, and the number before it that did too.
+  claim @dealers.map(dealer => dealer.stream.first_name)
+    == first_names_after(@starting_plan, @amendments)
+  claim every category, dealer in @dealers {
+    dealer.stream.namesakes == first_names_after(@starting_plan, @amendments)[..category]
+      .count(name => name == dealer.stream.first_name)
+  }
+
+  claim every name: Text {
+    (@first_names.get(name) else 0)
+      == first_names_after(@starting_plan, @amendments).count(other => other == name)
+  }
+
   // Every place can be worked out again from the starting plan, the amendments and the seed.
   claim every dealer in @dealers { dealer.is_drawn_from(@seed) }
   claim every _, entry in @entries {
@@ -129,9 +145,14 @@ pub unique type Trial {
   // Each subject was told the group that its place is for.
   claim every subject, entry in @entries {
     entry.assignment.subject == subject
-      and @plan.categories.get(entry.category) == entry.assignment.category
       and 0 <= entry.place.group < @plan.groups.size
       and entry.assignment.group == @plan.groups[entry.place.group].name
+  }
+
+  // Each subject was told the name that its category had when it arrived.
+  claim every _, entry in @entries {
+    category_at(entry.assignment.number, entry.assignment.category, @starting_plan, @amendments)
+      == entry.category
   }
 
   // Each subject's category was open when it arrived.
@@ -233,8 +254,11 @@ fn Trial.empty(take plan: Plan, secret: [u8]) -> Trial fails PlanError | ShortSe
   claim if succeeds { result.seed.is_from(secret) }
 
   design = Design(plan)
-  var indexes = Map<Text, Int>()
-  for category, name in plan.categories { indexes[name] = category }
+  var indexes = Map<Text, Int>(), first_names = Map<Text, Int>()
+  for category, name in plan.categories {
+    indexes[name] = category
+    first_names[name] = 1
+  }
 
   Trial {
     plan,
@@ -244,6 +268,7 @@ fn Trial.empty(take plan: Plan, secret: [u8]) -> Trial fails PlanError | ShortSe
     design,
     indexes,
     dealers: plan.categories.map(name => Dealer(design.ratio, Stream { first_name: name })),
+    first_names,
     closed: Set(),
     entries: Map(),
     earliest: Map(),
@@ -364,7 +389,7 @@ pub spec fn Trial.same_but_for_withdrawals(self, other: Trial) -> Bool {
   identical((@plan, @seed, @design), (other.plan, other.seed, other.design))
     and identical((@starting_plan, @amendments), (other.starting_plan, other.amendments))
     and identical((@indexes, @dealers), (other.indexes, other.dealers))
-    and identical(@closed, other.closed)
+    and identical((@first_names, @closed), (other.first_names, other.closed))
     and identical(@entries, other.entries)
     and identical(@earliest, other.earliest)
 }
@@ -394,7 +419,9 @@ pub fn Trial.amend(edit self, change: Change, reason: Str) -> Amendment fails Am
       if @indexes.has(name) { fail :existing_category(name) }
       @indexes[name] = @plan.categories.size
       @plan.categories.push(name)
-      @dealers.push(Dealer(@design.ratio, Stream { first_name: name }))
+      stream = Stream { first_name: name, namesakes: @first_names.get(name) else 0 }
+      @dealers.push(Dealer(@design.ratio, stream))
+      @first_names.increment(name)
     }
     :close_category(name) => {
       category = @indexes.get(name) else fail :unknown_category(name)
@@ -409,6 +436,14 @@ pub fn Trial.amend(edit self, change: Change, reason: Str) -> Amendment fails Am
       @design.change_sizes(sizes) catch problem { fail :unsound_block_sizes(problem) }
       @plan.block_sizes = sizes
     }
+    :rename_category(from, to) => {
+      category = @indexes.get(from) else fail :unknown_category(from)
+      if to.is_blank() { fail :blank_category }
+      if @indexes.has(to) { fail :existing_category(to) }
+      @indexes.swap_remove(from)
+      @indexes[to] = category
+      @plan.categories[category] = to
+    }
   }
 
   made = Amendment { number: @amendments.size + 1, change, reason, after_subjects: @entries.size }
@@ -422,6 +457,8 @@ spec fn Trial.allows(self, change: Change) -> Bool {
     :close_category(name) => @plan.categories.has(name) and not @is_closed(name)
     :reopen_category(name) => @is_closed(name)
     :set_block_sizes(sizes) => sizes != @plan.block_sizes and @design.ratio.accepts(sizes)
+    :rename_category(from, to) =>
+      @plan.categories.has(from) and not to.is_blank() and not @plan.categories.has(to)
   }
 }
 
@@ -459,11 +496,15 @@ pub fn Trial.traces(self) -> List<Trace> {
   }
 
   // The block rules hold of what an auditor is shown.
-  claim every listed in result { @plan.categories.has(listed.category) }
+  claim every listed in result {
+    category_at(listed.number, listed.category, @starting_plan, @amendments) is some(category)
+      and 0 <= category < @plan.categories.size
+  }
+
   claim begins_allowed_blocks(result, @starting_plan, @amendments)
-  claim every category in @plan.categories {
-    fills_blocks_in_order(traces_in(result, category))
-      and has_exact_ratio(traces_in(result, category), @plan)
+  claim every category in 0..@plan.categories.size {
+    fills_blocks_in_order(traces_in(result, category, @starting_plan, @amendments))
+      and has_exact_ratio(traces_in(result, category, @starting_plan, @amendments), @plan)
   } by {
     traces_keep_block_rules(self, result, category)
   }

@@ -128,6 +128,7 @@ fn change_text(change: Change) -> Text {
     :close_category(name) => "close {name}"
     :reopen_category(name) => "reopen {name}"
     :set_block_sizes(sizes) => size_lines(sizes)
+    :rename_category(from, to) => "rename {with_length(from)} {to}"
   }
 }
 

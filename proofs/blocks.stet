@@ -19,35 +19,49 @@ spec fn shows_place(shown: Trace, place: Place, plan: Plan) -> Bool {
 }
 
 // A category's traces show its dealer's places, so the dealer's rules carry over to them.
-proof fn traces_keep_block_rules(trial: Trial, traces: [Trace], category: Text) {
-  require trial.plan.categories.has(category), traces.size == trial.entries.size
-  require every at, entry in trial.entries.values() { is_trace_of(traces[at], entry) }
-  claim fills_blocks_in_order(traces_in(traces, category))
-  claim has_exact_ratio(traces_in(traces, category), trial.plan)
+proof fn traces_keep_block_rules(trial: Trial, traces: [Trace], category: Int) {
+  spec run = traces_in(traces, category, trial.starting_plan, trial.amendments)
 
-  index = trial.indexes[category]
-  category_shows_its_places(traces, trial.entries.values(), trial.plan, category, index)
-  ratio_carries_over(traces_in(traces, category), trial.dealers[index], trial.plan)
+  require 0 <= category < trial.plan.categories.size, traces.size == trial.entries.size
+  require every at, entry in trial.entries.values() { is_trace_of(traces[at], entry) }
+
+  claim fills_blocks_in_order(run)
+  claim has_exact_ratio(run, trial.plan)
+
+  category_shows_its_places(
+    traces,
+    trial.entries.values(),
+    trial.plan,
+    category,
+    trial.starting_plan,
+    trial.amendments,
+  )
+  ratio_carries_over(run, trial.dealers[category], trial.plan)
 }
 
 proof fn category_shows_its_places(
   traces: [Trace],
   entries: [Entry],
   plan: Plan,
-  category: Text,
-  index: Int,
+  category: Int,
+  start: Plan,
+  amendments: [Amendment],
 ) {
   require traces.size == entries.size
   require every at, entry in entries {
-    (traces[at].category == category) == (entry.category == index)
+    category_at(traces[at].number, traces[at].category, start, amendments) == entry.category
       and shows_place(traces[at], entry.place, plan)
   }
 
-  claim shows_places(traces_in(traces, category), places_in(entries, index), plan)
+  claim shows_places(
+    traces_in(traces, category, start, amendments),
+    places_in(entries, category),
+    plan,
+  )
 
   if entries.size > 0 {
     last = entries.size - 1
-    category_shows_its_places(traces[..last], entries[..last], plan, category, index)
+    category_shows_its_places(traces[..last], entries[..last], plan, category, start, amendments)
   }
 }
 

@@ -66,6 +66,7 @@ spec fn spelled_change(change: Change) -> List<u8> {
     :close_category(name) => "close ".bytes + name.bytes
     :reopen_category(name) => "reopen ".bytes + name.bytes
     :set_block_sizes(sizes) => sizes.flat_map(size_line)
+    :rename_category(from, to) => "rename ".bytes + named(from) + [' '] + to.bytes
   }
 }
 

@@ -1,7 +1,7 @@
 // The owner's examples of amending a trial, and what an amendment is refused for.
 
 import json
-import ../blocks { Amendment, Change, Fraction, Refusal, Trial }
+import ../blocks { Amendment, Assignment, Change, Fraction, Refusal, Trial }
 import ../helpers { plan_of }
 import ../record { Record }
 
@@ -41,8 +41,8 @@ fn Run.blocks(self) -> List<(Int, Int)> {
   @trial.traces().map(each => (each.block, each.block_size))
 }
 
-fn Run.score_in_leeds(self) -> Text {
-  score = @trial.guessability("Leeds")
+fn Run.score_in(self, category: Str) -> Text {
+  score = @trial.guessability(category)
   "{score.guessed} of {score.assignments}, {score.certain} certain"
 }
 
@@ -97,7 +97,7 @@ test "new sizes start with the next block, in every category" {
   run.amend(:set_block_sizes([6, 8]))
   expect run.enroll(3, 4) == "BA" and run.enroll(5, 10) == "AABABB" and run.enroll(11, 12) == "BB"
   expect run.blocks() == List.filled(4, (1, 4)) + List.filled(6, (2, 6)) + List.filled(2, (3, 8))
-  expect run.score_in_leeds() == "7 of 12, 1 certain"
+  expect run.score_in("Leeds") == "7 of 12, 1 certain"
   expect run.enroll(13, 13, "York") == "A" and run.blocks()[12] == (1, 8)
   for site in ["Leeds", "York"] { expect run.trial.balance(site).worst_possible == 4 }
   expect run.trial.overall_balance().worst_possible == 8
@@ -106,13 +106,13 @@ test "new sizes start with the next block, in every category" {
 
 test "sizes that were allowed but never used count toward the bound, and not the score" {
   var run = start()
-  expect run.enroll(1, 4) == "BABA" and run.score_in_leeds() == "3 of 4, 1 certain"
+  expect run.enroll(1, 4) == "BABA" and run.score_in("Leeds") == "3 of 4, 1 certain"
   run.amend(:set_block_sizes([8]))
   run.amend(:set_block_sizes([2]))
-  expect run.score_in_leeds() == "3 of 4, 1 certain"
+  expect run.score_in("Leeds") == "3 of 4, 1 certain"
   expect run.trial.amendments.map(each => each.after_subjects) == [4, 4]
   expect run.enroll(5, 8) == "ABAB" and run.blocks()[4..] == [(2, 2), (2, 2), (3, 2), (3, 2)]
-  expect run.score_in_leeds() == "6 of 8, 3 certain"
+  expect run.score_in("Leeds") == "6 of 8, 3 certain"
   expect run.trial.balance("Leeds").worst_possible == 4
 
   run.amend(:add_category("Hull"))
@@ -127,7 +127,7 @@ test "a category that's closed while the sizes change still finishes its block" 
   run.amend(:reopen_category("Leeds"))
   expect run.enroll(4, 6) == "AAA" and run.enroll(7, 12) == "ABBAAA"
   expect run.blocks() == List.filled(6, (1, 6)) + List.filled(6, (2, 9))
-  expect run.score_in_leeds() == "8 of 12, 3 certain"
+  expect run.score_in("Leeds") == "8 of 12, 3 certain"
   expect run.trial.balance("Leeds").worst_possible == 3
 }
 
@@ -200,4 +200,129 @@ test "a refused amendment says why, and changes nothing" {
 
   expect run.trial.save() == saved and run.trial.plan == run.trial.starting_plan
   expect run.enroll(1, 1) == "B" and run.trial.balance("Leeds").worst_possible == 2
+}
+
+// Leeds becomes Leeds General after three subjects, and then has five more.
+fn rename_leeds() -> Run {
+  var run = start()
+  expect run.enroll(1, 3) == "BAB"
+  run.amend(:rename_category("Leeds", "Leeds General"))
+  expect run.trial.balance("Leeds General").imbalance == Fraction.new(1, 1)
+  expect run.score_in("Leeds General") == "2 of 3, 0 certain"
+  expect run.enroll(4, 4) fails :unknown_category("Leeds")
+  expect run.trial.balance("Leeds") fails :unknown_category("Leeds")
+  expect run.trial.guessability("Leeds") fails :unknown_category("Leeds")
+  expect run.trial.is_open("Leeds") fails :unknown_category("Leeds")
+  expect run.enroll(4, 8, "Leeds General") == "AAABB"
+  run
+}
+
+test "a renamed category goes on in the same block, and its reports count everyone" {
+  run = rename_leeds()
+  change = Change.rename_category("Leeds", "Leeds General")
+  expect run.trial.amendments
+    == [Amendment { number: 1, change, reason: "protocol 2", after_subjects: 3 }]
+  expect run.trial.trace_of("P04") is some(next) and next.position == 4
+  expect run.blocks() == List.filled(4, (1, 4)) + List.filled(4, (2, 4))
+  expect run.score_in("Leeds General") == "5.5 of 8, 3 certain"
+  expect run.trial.plan.categories == ["Leeds General", "York"]
+  expect run.trial.starting_plan.categories == ["Leeds", "York"]
+  expect run.trial.overall_balance().worst_possible == 4
+}
+
+test "earlier subjects keep the old name, and their withdrawals count under the new one" {
+  var run = start()
+  expect run.enroll(1, 3) == "BAB"
+  run.trial.withdraw("P01")
+  run.end_step()
+  run.amend(:rename_category("Leeds", "Leeds General"))
+  expect run.trial.assign("P02", "Leeds General")
+    == Assignment { number: 2, subject: "P02", category: "Leeds", group: "A" }
+  expect run.trial.trace_of("P02")?.category == "Leeds"
+  run.trial.withdraw("P02")
+  run.end_step()
+  tallies = run.trial.balance("Leeds General").tallies
+  expect tallies.map(each => (each.assigned, each.remaining)) == [(1, 0), (2, 1)]
+}
+
+test "a closed category stays closed when it's renamed, and can get its old name back" {
+  var run = start()
+  expect run.enroll(1, 2) == "BA"
+  run.amend(:close_category("Leeds"))
+  run.amend(:rename_category("Leeds", "Leeds General"))
+  expect run.enroll(3, 3, "Leeds General") fails :closed_category("Leeds General")
+  expect run.amend(:reopen_category("Leeds")) fails :unknown_category("Leeds")
+  run.amend(:reopen_category("Leeds General"))
+  expect run.enroll(3, 3, "Leeds General") == "B"
+  run.amend(:rename_category("Leeds General", "Leeds"))
+  expect run.enroll(4, 4) == "A"
+  expect run.trial.trace_of("P04") is some(next) and next.block == 1 and next.position == 4
+  expect run.trial.trace_of("P03")?.category == "Leeds General"
+}
+
+test "a category that was added can be renamed" {
+  var run = start()
+  run.amend(:add_category("Hul"))
+  expect run.enroll(1, 1, "Hul") == "B"
+  run.amend(:rename_category("Hul", "Hull"))
+  expect run.enroll(2, 6, "Hull") == "ABABA"
+  expect run.trial.plan.categories == ["Leeds", "York", "Hull"]
+  expect run.trial.overall_balance().worst_possible == 6
+}
+
+test "a category that's renamed between changes of size follows both" {
+  var run = start([2, 1], [3, 6])
+  run.amend(:set_block_sizes([12]))
+  run.amend(:rename_category("York", "Selby"))
+  run.amend(:set_block_sizes([3]))
+  expect run.enroll(1, 6, "Selby") == "AABABA"
+  expect run.blocks() == List.filled(3, (1, 3)) + List.filled(3, (2, 3))
+  expect run.score_in("Selby") == "5 of 6, 2 certain"
+  expect run.trial.balance("Selby").worst_possible == 4
+}
+
+test "a refused rename gives its first fault, and changes nothing" {
+  var run = start()
+  run.amend(:close_category("York"))
+  saved = run.trial.save()
+  expect run.amend(:rename_category("Leeds", "York")) fails :existing_category("York")
+  expect run.amend(:rename_category("Leeds", "Leeds")) fails :existing_category("Leeds")
+  expect run.amend(:rename_category("Hull", "York")) fails :unknown_category("Hull")
+  for blank in ["", " ", "\u{a0}\u{200b}"] {
+    expect run.amend(:rename_category("Leeds", blank)) fails :blank_category
+    expect run.amend(:rename_category("Hull", blank)) fails :unknown_category("Hull")
+    expect run.amend(:rename_category("Hull", "York"), blank) fails :blank_reason
+  }
+
+  expect run.trial.save() == saved and run.trial.plan == run.trial.starting_plan
+}
+
+test "a record is refused if a rename is hidden, moved or given another name" {
+  saved = rename_leeds().trial.save()
+  var altered = json.decode<Record>(saved)
+  match each(0..3) {
+    0 => altered.amendments.clear()
+    1 => altered.amendments[0].after_subjects = 2
+    else => altered = json.decode<Record>(saved.replace("Leeds General", "Leeds Royal"))
+  }
+
+  expect Trial.restore(json.encode(altered), key) fails :seal_mismatch
+}
+
+test "a category that's added under a freed name takes over nothing, not even the draws" {
+  var run = start()
+  var orders = Set<Text>()
+  for turn in 0..4 {
+    orders.add(run.enroll(20 * turn + 1, 20 * turn + 20))
+    run.amend(:close_category("Leeds"))
+    run.amend(:rename_category("Leeds", "Old Leeds {turn}"))
+    run.amend(:add_category("Leeds"))
+    run.trial.withdraw("P{20 * turn + 20}")
+    expect run.trial.balance("Old Leeds {turn}").tallies.sum(each => each.remaining) == 19
+    expect run.trial.balance("Leeds").tallies
+      .all(each => each.assigned == 0 and each.remaining == 0)
+    expect run.score_in("Leeds") == "0 of 0, 0 certain"
+  }
+
+  expect orders.size == 4
 }

@@ -15,12 +15,21 @@ fn draw(key: [u8], kind: Str, number: Int, category: Str, limit: Int) -> Int {
 }
 
 // One category's latest block, with a slip of paper for each place that's left in it.
-type Urn { places: Int = 0, block: Int = 0, block_size: Int = 0, slips: List<Text> = [] }
+type Urn {
+  first_name: Text,
+  namesakes: Int = 0,
+  places: Int = 0,
+  block: Int = 0,
+  block_size: Int = 0,
+  slips: List<Text> = [],
+}
 
-fn Urn.pick(edit self, plan: Plan, key: [u8], category: Str) -> Text {
+fn Urn.pick(edit self, plan: Plan, key: [u8]) -> Text {
+  suffix = if @namesakes == 0 { "" } else { "+{@namesakes}" }
   if @slips.is_empty() {
     @block += 1
-    @block_size = plan.block_sizes[draw(key, "size", @block, category, plan.block_sizes.size)]
+    @block_size =
+      plan.block_sizes[draw(key, "size{suffix}", @block, @first_name, plan.block_sizes.size)]
     total = plan.groups.sum(group => group.weight)
     for group in plan.groups {
       @slips.grow_by(@block_size * group.weight / total, group.name)
@@ -28,30 +37,41 @@ fn Urn.pick(edit self, plan: Plan, key: [u8], category: Str) -> Text {
   }
 
   @places += 1
-  @slips.remove(draw(key, "place", @places, category, @slips.size))
+  @slips.remove(draw(key, "place{suffix}", @places, @first_name, @slips.size))
 }
 
 // Enrolls this many subjects, of whom half go to the first open category and every seventh
 // withdraws. Each change is made after its number of subjects.
 fn audit(start: Plan, key: [u8], subjects: Int, changes: [(Int, Change)] = []) {
   var plan = copy start, open = copy start.categories
-  var trial = empty_trial(start, key), urns = Map<Text, Urn>()
+  var trial = empty_trial(start, key)
+  var urns = Map.of(start.categories, name => (name, Urn { first_name: name }))
   var told = List<Assignment>(), traces = List<Trace>()
   for number in 1..=subjects {
     for (after_subjects, change) in changes {
       if after_subjects != number - 1 { continue }
       expect trial.amend(change, "audited").after_subjects == after_subjects
       match change {
-        :add_category(name) | :reopen_category(name) => open.push(name)
+        :add_category(name) => {
+          namesakes = urns.count((_, urn) => urn.first_name == name)
+          urns[name] = Urn { first_name: name, namesakes }
+          open.push(name)
+        }
+        :reopen_category(name) => open.push(name)
         :close_category(name) => open.retain(other => other != name)
         :set_block_sizes(sizes) => plan.block_sizes = sizes
+        :rename_category(from, to) => {
+          urn = urns.swap_remove(from) else panic("no such category")
+          urns[to] = urn
+          if open.find(from) is some(at) { open[at] = to }
+        }
       }
     }
 
     subject = "subject {number}"
     category = open[if number % 2 == 0 { 0 } else { number / 2 % open.size }]
-    edit urn = urns.get_or_insert(category, Urn {})
-    group = urn.pick(plan, key, category)
+    edit urn = urns[category]
+    group = urn.pick(plan, key)
     told.push(Assignment { number, subject, category, group })
     traces.push(Trace {
       number,
@@ -101,4 +121,20 @@ test "so can a long trial that keeps being amended" {
   }
 
   audit(plan_of([4, 2], [6], ["north", "south"]), secret(each(0..3)), 2100, changes)
+}
+
+// In each round two categories trade names, and a third gives its name up to a new one.
+test "so can a long trial whose categories keep being renamed" {
+  var changes = List<(Int, Change)>()
+  for round in 0..12 {
+    changes.push((83 * round, :rename_category("north", "spare")))
+    changes.push((83 * round + 5, :close_category("south")))
+    changes.push((83 * round + 5, :rename_category("south", "north")))
+    changes.push((83 * round + 9, :rename_category("spare", "south")))
+    changes.push((83 * round + 20, :reopen_category("north")))
+    changes.push((83 * round + 31, :rename_category("east", "east {round}")))
+    changes.push((83 * round + 40, :add_category("east")))
+  }
+
+  audit(plan_of([4, 2], [6, 3, 9], ["north", "south", "east"]), secret(each(0..3)), 1100, changes)
 }
