@@ -37,8 +37,9 @@ test "an empty list of amendments is the same as none" {
 }
 
 test "a change to any one byte of an amended record is refused" {
-  for at in 0..saved.size {
-    var damaged = copy saved.bytes
+  text = each(saved, renamed)
+  for at in 0..text.size {
+    var damaged = copy text.bytes
     damaged[at] ^= 1
     expect Trial.restore(damaged, key) fails :seal_mismatch | :unreadable(_)
   }
@@ -89,6 +90,10 @@ test "even the seed's holder can't seal an amendment that would have been refuse
     :set_block_sizes([4, 5]),
     :set_block_sizes([6, 6]),
     :set_block_sizes([]),
+    :rename_category("Hull", "Bath"),
+    :rename_category("Leeds", " "),
+    :rename_category("Leeds", "Leeds"),
+    :rename_category("Leeds", "York"),
   ]
   for change in refused {
     expect Trial.restore(with_inserted(1, change, 1), key) fails :impossible_amendment(2)
@@ -118,4 +123,52 @@ test "nor one who came before its category was added, or before its block's size
   altered.amendments.push(Amendment { ..late, after_subjects: 2 })
   renumber(edit altered.amendments)
   expect Trial.restore(resealed(altered), key) fails :replay_differs(2)
+}
+
+test "nor one under a name that its category had given up" {
+  forged = with_inserted(1, :rename_category("Leeds", "Bath"), 0)
+  expect Trial.restore(forged, key) fails :replay_differs(1)
+}
+
+test "a record from before there were renames can have one" {
+  var trial = Trial.restore(saved, key), untouched = Trial.restore(saved, key)
+  _ = trial.amend(:rename_category("Hull", "Hull Royal"), "merged")
+  trial = Trial.restore(trial.save(), key)
+  for number in 3..30 {
+    expect trial.assign("P{number}", "Hull Royal").group
+      == untouched.assign("P{number}", "Hull").group
+  }
+}
+
+// This one's draws and seal come from Python too. Its last subject is in a second Leeds.
+const renamed = `{"plan":{"groups":[{"name":"A","weight":1},{"name":"B","weight":1}],`
+  + `"block_sizes":[4],"categories":["Leeds","York"]},"traces":[`
+  + `{"number":1,"subject":"P01","category":"Leeds","group":"B",`
+  + `"block":1,"block_size":4,"position":1,"has_withdrawn":false},`
+  + `{"number":2,"subject":"P02","category":"Leeds General","group":"A",`
+  + `"block":1,"block_size":4,"position":2,"has_withdrawn":false},`
+  + `{"number":3,"subject":"P03","category":"Leeds","group":"A",`
+  + `"block":1,"block_size":4,"position":1,"has_withdrawn":false}],"amendments":[`
+  + `{"number":1,"change":{"rename_category":["Leeds","Leeds General"]},`
+  + `"reason":"merged","after_subjects":1},`
+  + `{"number":2,"change":{"add_category":"Leeds"},"reason":"joined","after_subjects":2}],`
+  + `"seal":"75d2c88c4729c93e7bd402170c06b698e8e8754873ef1edc97dbb645ddd826d9"}`
+
+test "a renamed trial's saved form doesn't change" {
+  var trial = Trial.new(plan_of([1, 1], [4], ["Leeds", "York"]), key)
+  _ = trial.assign("P01", "Leeds")
+  _ = trial.amend(:rename_category("Leeds", "Leeds General"), "merged")
+  _ = trial.assign("P02", "Leeds General")
+  _ = trial.amend(:add_category("Leeds"), "joined")
+  _ = trial.assign("P03", "Leeds")
+  expect trial.save() == renamed and Trial.restore(json.pretty(renamed), key).save() == renamed
+}
+
+test "the seal covers where a rename's old name ends and its new one starts" {
+  var trial = Trial.new(plan_of([1, 1], [4], ["Leeds", "Leeds General"]), key)
+  _ = trial.amend(:rename_category("Leeds", "General Infirmary"), "merged")
+  var altered = json.decode<Record>(trial.save())
+  altered.amendments[0].change = :rename_category("Leeds General", "Infirmary")
+  expect Trial.restore(json.encode(altered), key) fails :seal_mismatch
+  expect Trial.restore(resealed(altered), key).amendments == altered.amendments
 }
