@@ -1,6 +1,8 @@
 // Runs a trial beside a plain list of what it has answered, and checks its reports against that.
 
-import ../blocks { Amendment, AmendmentRefusal, Assignment, Balance, Change, Group, Plan, Trial }
+import ../blocks {
+  Amendment, AmendmentRefusal, Assignment, Balance, Change, Group, Plan, Trace, Trial,
+}
 
 type Subject = Int where 0 <= it < 24
 type Site = north | south
@@ -72,7 +74,15 @@ test "a trial agrees with a plain list" (secret: [u8; 16], steps: List<Step>) {
 }
 
 type AnySite = north | south | east
-type Event = arrive(AnySite) | add(AnySite) | close(AnySite) | reopen(AnySite) | resize(Sizes)
+
+type Event =
+  | arrive(AnySite)
+  | add(AnySite)
+  | close(AnySite)
+  | reopen(AnySite)
+  | resize(Sizes)
+  | rename(AnySite, AnySite)
+
 type Sizes = small | mixed | reversed | large
 
 fn Sizes.list(self) -> List<Int> {
@@ -87,12 +97,22 @@ fn Sizes.list(self) -> List<Int> {
 // A plain trial, which works everything out from the amendments that it has accepted.
 type Model { answers: List<Assignment> = [], amendments: List<Amendment> = [] }
 
-fn Model.times(self, change: Change) -> Int { @amendments.count(each => each.change == change) }
+// What a category is now called, if it had this name before these amendments.
+fn name_after(name: Text, later: [Amendment]) -> Text {
+  var now = name
+  for made in later {
+    if made.change is :rename_category(from, to) and from == now { now = to }
+  }
+
+  now
+}
 
 fn Model.sites(self) -> List<Text> {
-  var sites: List<Text> = ["north"]
+  var sites: List<Text> = [name_after("north", @amendments)]
   for made in @amendments {
-    if made.change is :add_category(name) { sites.push(name) }
+    if made.change is :add_category(name) {
+      sites.push(name_after(name, @amendments[made.number..]))
+    }
   }
 
   sites
@@ -108,7 +128,20 @@ fn Model.size_lists(self) -> List<List<Int>> {
 }
 
 fn Model.is_closed(self, site: Str) -> Bool {
-  @times(:close_category(site)) > @times(:reopen_category(site))
+  switches = @amendments.count(
+    made => made.change is :close_category(name) | :reopen_category(name)
+      and name_after(name, @amendments[made.number..]) == site
+  )
+  switches % 2 == 1
+}
+
+fn Model.answers_in(self, site: Str) -> List<Assignment> {
+  @answers.filter(
+    told => name_after(
+      told.category,
+      @amendments.filter(made => made.after_subjects >= told.number),
+    ) == site
+  )
 }
 
 fn Model.refusal(self, change: Change) -> AmendmentRefusal? {
@@ -119,6 +152,8 @@ fn Model.refusal(self, change: Change) -> AmendmentRefusal? {
     :reopen_category(name) if not @sites().has(name) => :unknown_category(name)
     :reopen_category(name) if not @is_closed(name) => :already_open(name)
     :set_block_sizes(sizes) if @size_lists().last() == sizes => :same_block_sizes
+    :rename_category(from, _) if not @sites().has(from) => :unknown_category(from)
+    :rename_category(_, to) if @sites().has(to) => :existing_category(to)
     else => none
   }
 }
@@ -165,6 +200,7 @@ test "an amended trial agrees with a plain one, and with one that's restored" (
       :close(site) => model.check_amending(edit trial, :close_category(site.name))
       :reopen(site) => model.check_amending(edit trial, :reopen_category(site.name))
       :resize(sizes) => model.check_amending(edit trial, :set_block_sizes(sizes.list()))
+      :rename(from, to) => model.check_amending(edit trial, :rename_category(from.name, to.name))
     }
 
     if restarts { trial = Trial.restore(trial.save(), secret) }
@@ -176,8 +212,61 @@ test "an amended trial agrees with a plain one, and with one that's restored" (
     check_balance(trial.overall_balance(), model.answers, Set(), bound * model.sites().size)
     for site in model.sites() {
       expect trial.is_open(site) == not model.is_closed(site)
-      assigned = model.answers.filter(each => each.category == site)
-      check_balance(trial.balance(site), assigned, Set(), bound)
+      check_balance(trial.balance(site), model.answers_in(site), Set(), bound)
+    }
+  }
+}
+
+type Name = north | south | east | west
+type Turn = arrive(Site) | withdraw(Subject) | switch(Site) | resize(Sizes) | rename(Site, Name)
+
+test "a trial with renames deals and reports just as one without them" (
+  secret: [u8; 16],
+  turns: List<Turn>,
+  restarts: Bool,
+) {
+  plan = Plan { groups, block_sizes: [6, 12], categories: ["north", "south"] }
+  var renamed = Trial.new(plan, secret), plain = Trial.new(plan, secret)
+  var names = copy plan.categories, told_names = List<Text>()
+  for turn in turns {
+    match turn {
+      :arrive(site) => if plain.is_open(site.name) {
+        for _ in 0..4 {
+          _ = plain.assign("{told_names.size}", site.name)
+          _ = renamed.assign("{told_names.size}", names[Int(site)])
+          told_names.push(names[Int(site)])
+        }
+      }
+      :withdraw(subject) => if subject < told_names.size {
+        plain.withdraw("{subject}")
+        renamed.withdraw("{subject}")
+      }
+      :switch(site) => if plain.is_open(site.name) {
+        _ = plain.amend(:close_category(site.name), "why")
+        _ = renamed.amend(:close_category(names[Int(site)]), "why")
+      } else {
+        _ = plain.amend(:reopen_category(site.name), "why")
+        _ = renamed.amend(:reopen_category(names[Int(site)]), "why")
+      }
+      :resize(sizes) => if sizes.list() != plain.plan.block_sizes {
+        _ = plain.amend(:set_block_sizes(sizes.list()), "why")
+        _ = renamed.amend(:set_block_sizes(sizes.list()), "why")
+      }
+      :rename(site, name) => if not names.has(name.name) {
+        _ = renamed.amend(:rename_category(names[Int(site)], name.name), "why")
+        names[Int(site)] = name.name
+      }
+    }
+
+    if restarts { renamed = Trial.restore(renamed.save(), secret) }
+    expect renamed.traces()
+      == plain.traces().map(each => Trace { ..each, category: told_names[each.number - 1] })
+    expect renamed.overall_balance() == plain.overall_balance()
+    expect renamed.overall_guessability() == plain.overall_guessability()
+    for at, site in plan.categories {
+      expect renamed.balance(names[at]) == plain.balance(site)
+      expect renamed.guessability(names[at]) == plain.guessability(site)
+      expect renamed.is_open(names[at]) == plain.is_open(site)
     }
   }
 }
