@@ -62,6 +62,7 @@ fn main() {
 
   lap(edit start, "refusing every id, retyped")
   amend_often(plan, secret)
+  rename_often(plan, secret)
 }
 
 // If any call searched the amendments, or an amendment visited every category, this would take
@@ -98,4 +99,43 @@ fn amend_often(plan: Plan, secret: Str) {
   restored = Trial.restore(saved, secret)
   lap(edit start, "restoring it")
   if restored.save() != saved or restored.plan != trial.plan { panic("the restored trial differs") }
+}
+
+// If a rename visited its category's subjects or the other categories, or any call followed a chain
+// of old names, this would take minutes.
+fn rename_often(plan: Plan, secret: Str) {
+  var trial = Trial.new(plan, secret), start = Clock.monotonic()
+  for round in 0..late_sites {
+    _ = trial.amend(:rename_category("site 1", "former site {round}"), "it gave up its name")
+    _ = trial.amend(:add_category("site 1"), "it took that name")
+    _ = trial.assign("early subject {round}", "site 1")
+  }
+
+  var name = "site 0"
+  for number in late_sites..subjects {
+    _ = trial.assign("subject {number}", name)
+    if number % 2 == 0 {
+      _ = trial.amend(:rename_category(name, "name {number}"), "it was mistyped")
+      name = "name {number}"
+    }
+  }
+
+  lap(edit start, "renaming and assigning")
+  for number in late_sites..subjects by 2 { trial.withdraw("subject {number}") }
+  if trial.balance(name).tallies.sum(tally => tally.remaining) != (subjects - late_sites) / 2 {
+    panic("the tallies are wrong")
+  }
+
+  if trial.guessability(name).assignments != subjects - late_sites {
+    panic("the watcher missed some")
+  }
+
+  lap(edit start, "withdrawing and reporting after that")
+  saved = trial.save()
+  lap(edit start, "saving the renamed trial")
+  restored = Trial.restore(saved, secret)
+  lap(edit start, "restoring it")
+  if restored.save() != saved or restored.overall_balance() != trial.overall_balance() {
+    panic("the restored trial differs")
+  }
 }
