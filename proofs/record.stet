@@ -197,13 +197,27 @@ proof fn amendment_line_ends(a: Amendment, b: Amendment) {
   changes_differ(a.change, b.change)
 }
 
-// The first byte tells the kinds of change apart.
+// The first few bytes tell the kinds of change apart.
 proof fn changes_differ(a: Change, b: Change) {
   require spelled_change(a) == spelled_change(b)
   claim a == b
 
   if a is :set_block_sizes(sizes_a) and b is :set_block_sizes(sizes_b) {
     section_ends(sizes_a, sizes_b, size_line, 's', 'i', [], [])
+  }
+
+  if a is :rename_category(from_a, to_a) and b is :rename_category(from_b, to_b) {
+    prove spelled_change(a)[7..] == named(from_a) + [' '] + to_a.bytes
+    prove spelled_change(b)[7..] == named(from_b) + [' '] + to_b.bytes
+    name_ends(from_a, from_b, ' ', to_a, to_b)
+  }
+
+  if a is :rename_category(_, _) {
+    prove opens(spelled_change(a), 'r', 'e') and spelled_change(a)[2] == 'n'
+  }
+
+  if b is :rename_category(_, _) {
+    prove opens(spelled_change(b), 'r', 'e') and spelled_change(b)[2] == 'n'
   }
 }
 
