@@ -131,6 +131,9 @@ pub unique type Trial {
       == first_names_after(@starting_plan, @amendments).count(other => other == name)
   }
 
+  // No two categories share their draws.
+  claim every a in 0..@dealers.size, b in 0..a { @dealers[a].stream != @dealers[b].stream }
+
   // Every place can be worked out again from the starting plan, the amendments and the seed.
   claim every dealer in @dealers { dealer.is_drawn_from(@seed) }
   claim every _, entry in @entries {

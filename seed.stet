@@ -81,6 +81,17 @@ spec fn message_for(choice: Choice, number: Int, stream: Stream) -> List<u8> {
   kind.bytes + ['+'] + signed_decimal(stream.namesakes) + rest
 }
 
+// No two draws hash the same text, whatever their categories are called.
+pub proof fn messages_differ(
+  choices: (Choice, Choice),
+  numbers: (Int, Int),
+  one: Stream,
+  other: Stream,
+) {
+  require message_for(choices.0, numbers.0, one) == message_for(choices.1, numbers.1, other)
+  claim choices.0 == choices.1 and numbers.0 == numbers.1 and one == other
+}
+
 fn remainder_of(digest: [u8; 32], limit: Int) -> Int {
   require limit >= 1
   claim result == big_endian(digest) % limit
