@@ -92,6 +92,7 @@ pub unique type Trial {
   claim @design.follows(@plan) and @plan.has_distinct_names()
   claim every name: Text { @indexes.has(name) == @plan.categories.has(name) }
   claim every name, category in @indexes { @plan.categories.get(category) == name }
+  claim every category, name in @plan.categories { @indexes.get(name) == category }
   claim @dealers.size == @plan.categories.size
   claim every dealer in @dealers {
     dealer.ratio == @design.ratio and dealer.latest_rounds() <= @design.most_rounds
@@ -321,12 +322,29 @@ pub fn Trial.assign(edit self, subject: Str, category: Str) -> Assignment fails 
 
   claim if succeeds { @find(subject) == result } else { identical(self, old self) }
   claim every other: Text { other == subject or @find(other) == (old self).find(other) }
+  claim every other: Text {
+    other == subject or @dealt_to(other) == (old self).dealt_to(other)
+  }
+
   claim (old @entries).values().is_prefix_of(@entries.values())
   claim @entries.size == old @entries.size + Int(succeeds and not (old @entries).has(subject))
   claim identical(
     (@plan, @amendments, @seed, @withdrawn),
     old (@plan, @amendments, @seed, @withdrawn),
   )
+
+  // A new subject's place is up to its category's dealer, which doesn't know the name in force.
+  claim if succeeds and not (old @entries).has(subject) {
+    @entries[subject].category == @indexes[category]
+      and @dealers[@indexes[category]].places.last() == @entries[subject].place
+      and @dealers.size == old @dealers.size
+      and every index, dealer in old @dealers {
+        identical(
+          @dealers[index],
+          if index == @indexes[category] { dealer.after_dealing(@design, @seed) } else { dealer },
+        )
+      }
+  }
 
   if @find(subject) is some(original) { return original }
   if @earliest.get(ids.folded(subject)) is some(on_record) { fail :alike_subject(on_record) }
@@ -414,6 +432,9 @@ pub fn Trial.amend(edit self, change: Change, reason: Str) -> Amendment fails Am
 
   claim identical((@seed, @entries, @withdrawn), old (@seed, @entries, @withdrawn))
   claim every category, dealer in old @dealers { identical(@dealers[category], dealer) }
+  claim if succeeds and change is :rename_category(from, to) {
+    @same_but_for_names(old self) and @index_of(to) == (old self).index_of(from)
+  }
 
   if reason.is_blank() { fail :blank_reason }
   match change {
@@ -452,6 +473,32 @@ pub fn Trial.amend(edit self, change: Change, reason: Str) -> Amendment fails Am
   made = Amendment { number: @amendments.size + 1, change, reason, after_subjects: @entries.size }
   @amendments.push(made)
   made
+}
+
+pub spec fn Trial.index_of(self, name: Str) -> Int? { @indexes.get(name) }
+
+// Whether two trials differ only in what their categories are called, and were called.
+pub spec fn Trial.same_but_for_names(self, other: Trial) -> Bool {
+  @deals_like(other)
+    and identical((@first_names, @closed), (other.first_names, other.closed))
+    and identical(@earliest, other.earliest)
+    and identical((@withdrawn, @withdrawn_counts), (other.withdrawn, other.withdrawn_counts))
+    and every subject: Text { @agrees_about(subject, other) }
+}
+
+pub spec fn Trial.deals_like(self, other: Trial) -> Bool {
+  identical((@plan.groups, @seed, @design), (other.plan.groups, other.seed, other.design))
+    and identical(@dealers, other.dealers)
+}
+
+pub spec fn Trial.agrees_about(self, subject: Text, other: Trial) -> Bool {
+  @dealt_to(subject) == other.dealt_to(subject)
+}
+
+// A subject's category and place.
+spec fn Trial.dealt_to(self, subject: Text) -> (Int, Place)? {
+  entry = try @entries.get(subject)
+  (entry.category, entry.place)
 }
 
 spec fn Trial.allows(self, change: Change) -> Bool {
@@ -608,7 +655,7 @@ pub fn Trial.overall_balance(self) -> Balance {
 
   proof categories_cover_everyone(self)
   withdrawn = totals_by_group(@withdrawn_counts, @plan.groups.size)
-  worst_possible = i128(@design.most_rounds) * @plan.categories.size
+  worst_possible = i128(@design.most_rounds) * @dealers.size
   balance.of_counts(@plan.groups, @design.ratio.weights, assigned, withdrawn, worst_possible)
 }
 

@@ -221,6 +221,15 @@ pub fn Dealer.deal(edit self, design: Design, seed: Seed) -> Place {
   place
 }
 
+// The dealer that `deal` would leave. It's for claims, which can't call a function that edits.
+pub fn Dealer.after_dealing(self, design: Design, seed: Seed) -> Dealer {
+  require design.ratio == @ratio
+
+  var after = self
+  _ = after.deal(design, seed)
+  after
+}
+
 fn new_block(ratio: Ratio, number: Int, size: Int) -> Block {
   require size >= 1 and size % ratio.round_size == 0
   claim result.number == number and result.size == size and result.dealt == 0
