@@ -33,7 +33,7 @@ demo/main.stet is a longer example, with a withdrawal, two amendments and all th
 | `assign(subject, category)` | Returns the subject's assignment, which is the original one if it has been asked about before. Refuses a retyped id (see below), and a new subject in a closed category. |
 | `find(subject)`, `assignments()` | Look up one assignment, or list them in order of arrival. |
 | `withdraw(subject)`, `has_withdrawn(subject)` | Record that a subject has left, and ask. Its assignment stands, and its place stays used. |
-| `amend(change, reason)` | Adds, closes or reopens a category, or changes the block sizes (see below). |
+| `amend(change, reason)` | Adds, closes, reopens or renames a category, or changes the block sizes (see below). |
 | `starting_plan`, `plan`, `amendments` | These fields give the plan that the trial started with, the plan now in force, and the amendments in order. |
 | `is_open(category)` | Says whether a category takes new subjects. Refuses an unknown one. |
 | `balance(category)`, `overall_balance()` | Report each group's count, the imbalance now, and the worst that's possible. |
@@ -55,6 +55,7 @@ _ = trial.amend(:add_category("Hull"), "Hull has ethics approval")
 _ = trial.amend(:close_category("York"), "York is suspended for an audit")
 _ = trial.amend(:set_block_sizes([6, 9, 12]), "Blocks of 3 proved guessable")
 _ = trial.amend(:reopen_category("York"), "York passed its audit")
+_ = trial.amend(:rename_category("Leeds", "Leeds General"), "The hospital changed its name")
 saved = trial.save()  // Store this, as after any other change.
 
 for made in trial.amendments {
@@ -70,8 +71,11 @@ for made in trial.amendments {
 | `:close_category(name)` | `assign` refuses new subjects there with `:closed_category(name)`, unless the id is blank or retyped. Asking again, looking up, tracing and withdrawing work as before, and it stays in the plan and in every report. All categories may be closed at once. | `:unknown_category(name)` or `:already_closed(name)` |
 | `:reopen_category(name)` | It goes on where it stopped, in the same block if that was unfinished. | `:unknown_category(name)` or `:already_open(name)` |
 | `:set_block_sizes(sizes)` | Applies to every category, closed and later ones included. A block begins when its first place is dealt, and one that has begun finishes at its own size. | `:same_block_sizes` for the same sizes in the same order, or `:unsound_block_sizes(error)` with the error that a new plan would get |
+| `:rename_category(from, to)` | It's still the same category. It keeps its position in the plan in force, stays open or closed, and deals just what it would have, going on in the same block. Its reports count all its subjects, under whichever name they came. | In this order: `:unknown_category(from)`, `:blank_category`, or `:existing_category(to)` even if that one is closed or is itself |
 
-Neither an amendment nor a refusal shows where a block ends. Versions of this package from before amendments refuse an amended record.
+After a rename, every call takes the new name, and new assignments and traces show it. Earlier ones keep the name that they were made under, as does the starting plan. The old name is then unknown, and a later amendment may use it. **So one name in the traces can stand for different categories, and one category can have several names.** To sort traces by category, follow the amendments as in "Checking an assignment without this package". A category that's added under a freed name is a new one, with no subjects and with draws of its own.
+
+Neither an amendment nor a refusal shows where a block ends. Versions of this package from before amendments refuse an amended record, and those from before renames refuse one that has a rename.
 
 ## Retyped ids
 Two ids are *alike* if they're equal once white space is dropped from both ends of each, and A to Z are taken as a to z. White space is whatever makes a subject blank: Unicode's spaces, tabs and line breaks, and the zero-width U+200B to U+200D, U+2060 and U+FEFF.
@@ -88,31 +92,35 @@ A saved record that already has alike ids still restores, and each of them keeps
 **The watcher** knows the plan, learns of each amendment as it's made and sees each earlier assignment, but not the secret or where blocks end, and always guesses the likeliest group. A tie among n groups that includes the right one counts as 1/n of a guess. An amendment never changes the score for earlier assignments. Compare `rate()` with `blind_rate`, which is what always guessing the heaviest group gets on average.
 
 ## Checking an assignment without this package
-Let `draw(kind, n, limit)` be the HMAC-SHA-256 of the text `kind:n:category` under the secret, read as a big-endian number, modulo `limit`. Count blocks and places from 1 in each category, and indexes from 0.
+Let `draw(kind, n, limit)` be the HMAC-SHA-256 of the text `kind:n:name` under the secret, read as a big-endian number, modulo `limit`. The name is the category's *first name*, which is the one that it had in the starting plan or was added under, whatever it's called now. Count blocks and places from 1 in each category, and indexes from 0.
 - Block n has the size at index `draw("size", n, number of sizes)` in the list that was in force when its first place was dealt.
 - For place n, line up what's left of its block, group by group in the plan's order, and take the one at index `draw("place", n, number left)`.
+- If k earlier categories had the same first name, which takes a rename, the text is `kind+k:n:name` for k of 1 or more. So if Leeds is renamed and another Leeds is added, their first places are drawn from `place:1:Leeds` and `place+1:1:Leeds`. Otherwise the second would repeat the groups of the first.
 
-The saved record has all else that you need. Its `plan` is the starting plan, and if the trial was amended, its `amendments` follow the `traces`, like this one:
+The saved record has all else that you need. Its `plan` is the starting plan, and if the trial was amended, its `amendments` follow the `traces`, like these:
 
 ```json
 {"number":3,"change":{"set_block_sizes":[6,9,12]},"reason":"Blocks of 3 proved guessable","after_subjects":20}
+{"number":5,"change":{"rename_category":["Leeds","Leeds General"]},"reason":"The hospital changed its name","after_subjects":31}
 ```
 
 An amendment applies to the subjects whose `number` is greater than its `after_subjects`. So go through the traces in order, and before each one apply, in their order, the amendments that have come due.
 - The list in force is that of the latest `set_block_sizes`, or else the starting plan's. It only matters to a subject who begins a block.
-- The subject's category has to be in the starting plan or have had an `add_category`, and any `close_category` has to have been followed by a `reopen_category`.
-- No amendment resets the count of blocks or places, or changes what's left of a block.
+- Keep a list of the categories, beginning with the starting plan's. `add_category` puts a new one last, and `rename_category` gives the old name and then the new one. A trace or an amendment means the category that has that name at that point.
+- The subject's category has to be in that list, and any `close_category` of it has to have been followed by a `reopen_category`, under whichever names.
+- No amendment resets the count of blocks or places, or changes what's left of a block, a category's first name or its k.
 
 ## What's proved
 These hold for every plan, secret and order of calls, however long the trial.
-- **Blocks.** In `traces()`, every finished block has the plan's exact ratio. A block has one of the sizes in force when it began, keeps that size, and is finished before its category starts another, with no position skipped or repeated (audit.stet).
+- **Blocks.** In `traces()`, every finished block has the plan's exact ratio. A block has one of the sizes in force when it began, keeps that size, and is finished before its category starts another, with no position skipped or repeated. A category's traces are taken together, under whichever name they came (audit.stet).
 - **The record.** `assignments()` and `traces()` list every subject once, in order of arrival. They, `find` and `trace_of` all give the group that the subject was told, and a trace gives the place that it was dealt and whether it has withdrawn.
-- **The draws.** Every block's size and every place's group is the one that the recipe above gives, with the whole secret as the key. A secret under 16 bytes is refused, and a new trial refuses one of over 64.
+- **The draws.** Every block's size and every place's group is the one that the recipe above gives, with the whole secret as the key. No two categories draw from the same text, whatever they are or were called. A secret under 16 bytes is refused, and a new trial refuses one of over 64.
 - **Balance.** No category's imbalance ever passes the bound that `balance` states, nor the whole trial's that of `overall_balance`. That bound comes from the largest size ever allowed, and never falls. In both reports, the assigned and remaining counts are those of the subjects, and both imbalances are those of the counts, with the ratio in lowest terms. The fractions are in lowest terms too, so `==` compares their values.
 - **Asking again** about a subject returns the original assignment and changes nothing. Assigning one subject changes no other's assignment. A new subject is refused only if it's blank, its id is alike to one on record or its category is unknown or closed, and a refusal changes nothing.
 - **Retyped ids.** No call on a trial, new or restored, gives a place to a new id that's alike to one on record. `assign` refuses it as `:alike_subject` in any category, and gives the earliest such id. Which ids count as alike is only tested.
 - **A withdrawal** changes no assignment and reopens no place, and later arrivals get the groups that they would have had anyway (proved.stet).
 - **An amendment** changes no assignment, trace or block that has begun. It's refused for just the reasons above, a blank reason first, and a refusal changes nothing. Otherwise it's listed last, with its number, change, reason and count of subjects, and no call alters it or the starting plan. The plan in force and `is_open` are what the starting plan and that list give, and every subject's category was open when it arrived.
+- **A rename** changes no figure in any report. The category keeps its position, and from then on deals the groups, blocks and positions that it would have without the rename, through any arrivals, withdrawals and amendments that both trials would accept (proved.stet). Each assignment has the name that its category had when the subject arrived.
 - **Saving.** A saved record has the starting plan, every trace, every amendment and a valid seal. A record is only restored if its seal is right for the secret, and the trial then has just that starting plan, those traces and those amendments. Any change to one of them changes the text that's sealed.
 - **Guessability.** Each report counts all the assignments of its category, or of the trial, and `blind_rate` is the heaviest group's share.
 
@@ -127,7 +135,7 @@ These hold for every plan, secret and order of calls, however long the trial.
 - That sizes and orders are equally likely, that changing any one byte of the secret changes the draws, and that draws and seals match Python's.
 - The watcher's `guessed`, `certain` and `rate()`, including ties, and that an amendment leaves them as they were. Short histories, with and without changes of size, are checked against a version that tries every way of cutting them into blocks, and trials of 2,400 subjects in 40 categories against a plain watcher. That no other watcher does better follows from Bayes' rule if the draws are random, and isn't proved.
 - Which ids are alike (ids.stet). Every Unicode character is tried at both ends of an id, and inside it.
-- That `restore` accepts every record that `save` writes, including those with amendments, alike ids or a long secret, and which error it gives for a damaged one. That a trial that's never amended saves the same text as it did before there were amendments.
+- That `restore` accepts every record that `save` writes, including those with amendments, renames, alike ids or a long secret, and which error it gives for a damaged one. That a trial that's never amended saves the same text as it did before there were amendments, and one with no rename as it did before there were renames.
 - That the compiler refuses a program that copies a trial (test/misuse.sh).
 
-test/large.stet assigns 500,000 subjects in 1,000 categories, which takes under a second, as does restoring them. It then retypes every id, and each is refused. A second trial has 400,000 amendments as well, and assigns no slower.
+test/large.stet assigns 500,000 subjects in 1,000 categories, which takes under a second, as does restoring them. It then retypes every id, and each is refused. A second trial has 400,000 amendments as well, and assigns no slower. A third has 300,000 renames, and reuses one name 100,000 times.
