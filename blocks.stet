@@ -640,7 +640,6 @@ pub fn Trial.overall_balance(self) -> Balance {
     spec before = assigned
     counts = dealer.counts
     assigned = List.filled_by(counts.size, group => assigned[group] + counts[group])
-    proof keeps_stated_bound(dealer, @design)
     proof bounds_add(
       @design.most_rounds * at,
       before,
@@ -689,7 +688,6 @@ pub fn Trial.overall_guessability(self) -> Guessability {
   claim watcher.is_heaviest_share(result.blind_rate, @design.ratio)
 
   histories = @dealers.map(dealer => dealer.history())
-  proof sum_same_lengths(histories, @dealers)
   watcher.score(@design, histories)
 }
 

@@ -36,7 +36,6 @@ pub fn assign_under_both_names(
   proved require 0 <= category < one.plan.categories.size
   claim result and one.same_but_for_names(other)
 
-  proof maps_go_by_entries()
   first = some(one.assign(subject, one.plan.categories[category]).group) catch _ { none }
   second = some(other.assign(subject, other.plan.categories[category]).group) catch _ { none }
   prove (first is none) == (second is none)

@@ -166,12 +166,6 @@ proof fn categories_cover_everyone(trial: Trial) {
   }
 }
 
-proof fn sum_same_lengths(histories: [List<Outcome>], dealers: [Dealer]) {
-  require histories.size == dealers.size
-  require every at, dealer in dealers { histories[at].size == dealer.places.size }
-  claim histories.sum(history => history.size) == dealers.sum(dealer => dealer.places.size)
-}
-
 proof fn keeps_stated_bound(dealer: Dealer, design: Design) {
   require dealer.ratio == design.ratio, dealer.latest_rounds() <= design.most_rounds
   claim is_within(design.most_rounds, dealer.counts, design.ratio.weights)
