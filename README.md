@@ -111,26 +111,28 @@ An amendment applies to the subjects whose `number` is greater than its `after_s
 - No amendment resets the count of blocks or places, or changes what's left of a block, a category's first name or its k.
 
 ## What's proved
-These hold for every plan, secret and order of calls, however long the trial.
+These hold for every plan, secret and order of calls, however long the trial, as long as you keep one live trial and restore only its latest record. An older record is accepted too, and the subjects that it lacks may then get other groups.
 - **Blocks.** In `traces()`, every finished block has the plan's exact ratio. A block has one of the sizes in force when it began, keeps that size, and is finished before its category starts another, with no position skipped or repeated. A category's traces are taken together, under whichever name they came (audit.stet).
 - **The record.** `assignments()` and `traces()` list every subject once, in order of arrival. They, `find` and `trace_of` all give the group that the subject was told, and a trace gives the place that it was dealt and whether it has withdrawn.
 - **The draws.** Every block's size and every place's group is the one that the recipe above gives, with the whole secret as the key. No two categories draw from the same text, whatever they are or were called. A secret under 16 bytes is refused, and a new trial refuses one of over 64.
-- **Balance.** No category's imbalance ever passes the bound that `balance` states, nor the whole trial's that of `overall_balance`. That bound comes from the largest size ever allowed, and never falls. In both reports, the assigned and remaining counts are those of the subjects, and both imbalances are those of the counts, with the ratio in lowest terms. The fractions are in lowest terms too, so `==` compares their values.
-- **Asking again** about a subject returns the original assignment and changes nothing. Assigning one subject changes no other's assignment. A new subject is refused only if it's blank, its id is alike to one on record or its category is unknown or closed, and a refusal changes nothing.
+- **Balance.** No category's imbalance ever passes the bound that `balance` states, and the whole trial's never passes that of `overall_balance`. This counts those who withdrew, and nothing bounds the imbalance of those who remain. The bound comes from the largest size ever allowed, and never falls. Both reports give the true counts of subjects assigned and remaining, and work out the imbalances from them as "The reports" says. The fractions are in lowest terms, so `==` compares their values.
+- **Asking again** about an id returns the original assignment and changes nothing, whatever category is passed. So ids have to be unique across the whole trial, and not just within a category.
+- **A new subject** changes nobody else's assignment. It's refused only if its id is blank or alike to one on record, or its category is unknown or closed. A refusal changes nothing.
 - **Retyped ids.** No call on a trial, new or restored, gives a place to a new id that's alike to one on record. `assign` refuses it as `:alike_subject` in any category, and gives the earliest such id. Which ids count as alike is only tested.
 - **A withdrawal** changes no assignment and reopens no place, and later arrivals get the groups that they would have had anyway (proved.stet).
-- **An amendment** changes no assignment, trace or block that has begun. It's refused for just the reasons above, a blank reason first, and a refusal changes nothing. Otherwise it's listed last, with its number, change, reason and count of subjects, and no call alters it or the starting plan. The plan in force and `is_open` are what the starting plan and that list give, and every subject's category was open when it arrived.
-- **A rename** changes no figure in any report. The category keeps its position, and from then on deals the groups, blocks and positions that it would have without the rename, through any arrivals, withdrawals and amendments that both trials would accept (proved.stet). Each assignment has the name that its category had when the subject arrived.
+- **An amendment** changes no assignment, trace or block that has begun. It's refused for just the reasons in "Amending a trial", a blank reason first, and a refusal changes nothing. Otherwise it goes last in `amendments`, with its number, change, reason and count of subjects. No call alters an earlier amendment or the starting plan, and the plan in force and `is_open` always follow from them. Every subject's category was open when the subject arrived.
+- **A rename** changes no figure in any report, and the category keeps its position in the plan. It goes on to deal the same groups, in the same blocks, as a trial without the rename that has the same arrivals, withdrawals and other amendments (proved.stet). That comparison leaves out an amendment that only one of the two would accept, such as reusing the old name, but "The draws" holds then too. Each assignment has the name that its category had when the subject arrived.
 - **Saving.** A saved record has the starting plan, every trace, every amendment and a valid seal. A record is only restored if its seal is right for the secret, and the trial then has just that starting plan, those traces and those amendments. Any change to one of them changes the text that's sealed.
-- **Guessability.** Each report counts all the assignments of its category, or of the trial, and `blind_rate` is the heaviest group's share.
+- **Guessability, in part.** A report's `assignments` is the number made in its category, or in the trial, and `blind_rate` is the heaviest group's share. How many the watcher guessed, or knew for certain, is only tested.
 
 ## Where the proofs stop
 - That draws can't be predicted, that another secret gives other draws, and that a seal can't be forged all rest on HMAC-SHA-256, and on your keeping the secret. NOTES.md says which secrets HMAC treats as the same. Stet's docs call its implementation experimental and unreviewed.
 - The proofs are about calls that return. They don't rule out a panic, such as from running out of memory. Indexes and arithmetic that aren't proved safe are checked at run time.
-- What's proved of a restore holds because it checks the seal and every assignment and amendment on each call. Nothing can tell it that a record isn't the latest.
+- What's proved of a restore holds because it checks the seal and every assignment and amendment on each call.
 
 ## What's only tested
-- That a sound plan is accepted, which error an unsound one gets, and that the bounds can really be reached.
+- That a sound plan is accepted, and which error an unsound one gets.
+- That the bounds can really be reached in a trial that's never amended. After an amendment they may be higher than anything that can still happen.
 - Which refusal an amendment gets, if its reason isn't blank, and that no answer to one shows where a block ends, which is checked against a plain trial that has no blocks.
 - That sizes and orders are equally likely, that changing any one byte of the secret changes the draws, and that draws and seals match Python's.
 - The watcher's `guessed`, `certain` and `rate()`, including ties, and that an amendment leaves them as they were. Short histories, with and without changes of size, are checked against a version that tries every way of cutting them into blocks, and trials of 2,400 subjects in 40 categories against a plain watcher. That no other watcher does better follows from Bayes' rule if the draws are random, and isn't proved.
