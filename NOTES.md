@@ -1,7 +1,7 @@
 # Notes
 
 ## Open questions about the spec
-- A rename frees a name, and a category may then be added under it. The ticket doesn't say what that one deals. Drawing from its name alone would repeat the groups of the category that began with that name, which breaks rule 6. So it gets draws of its own (rule 17), by the recipe in README.md. Is that recipe acceptable? It can't change once a trial has used it.
+None.
 
 ## Rules that must always hold
 1. Every finished block has the groups in exactly my ratio, and has one of the sizes that I allowed when it began.
@@ -20,7 +20,10 @@
 14. Neither the list of amendments nor any answer to one shows where a block ends.
 15. A rename changes no assignment or trace that has been made, and no figure in any report.
 16. A renamed category deals the same groups, in the same blocks, as it would have without the rename.
-17. No two categories of a trial share their draws, even if they began with the same name.
+17. No two categories of a trial share their draws, even if they began with the same name. One that's added under a freed name draws as README.md says, and that never changes.
+18. I'm only told whether a subject has withdrawn, or which category it's in, for an id that's on record, and the answer is true after any amendments and restores.
+19. No new trial starts with a secret that works just like one of under 12 bytes.
+20. The same calls save the same text as they did before.
 
 ## Other rules
 - The caller must restore the latest record. An older one is accepted, and the subjects that it lacks may then get other groups.
