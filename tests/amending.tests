@@ -4,37 +4,7 @@ import json
 import ../blocks { Amendment, Assignment, Change, Fraction, Refusal, Trial }
 import ../helpers { plan_of }
 import ../record { Record }
-
-const key = "0123456789abcdef"
-
-// Each test runs twice, and in one run the trial is saved and restored after every step.
-type Run { trial: Trial, restarts: Bool }
-
-fn start(weights: [Int] = [1, 1], sizes: [Int] = [4]) -> Run {
-  trial = Trial.new(plan_of(weights, sizes, ["Leeds", "York"]), key)
-  Run { trial, restarts: each(false, true) }
-}
-
-fn Run.end_step(edit self) {
-  if @restarts { @trial = Trial.restore(@trial.save(), key) }
-}
-
-// Assigns the subjects with these numbers, such as P01 to P03, and returns their groups.
-fn Run.enroll(edit self, first: Int, last: Int, category: Str = "Leeds") -> Text {
-  var groups = ""
-  for number in first..=last {
-    groups.add(@trial.assign("P{number.zero_pad(2)}", category).group)
-    @end_step()
-  }
-
-  groups
-}
-
-fn Run.amend(edit self, change: Change, reason: Str = "protocol 2") {
-  made = @trial.amend(change, reason)
-  @end_step()
-  expect @trial.amendments.last() == made
-}
+import ./cases { Run, key, start }
 
 // The block of each subject so far, and that block's size.
 fn Run.blocks(self) -> List<(Int, Int)> {
