@@ -25,6 +25,21 @@ fn main() {
 }
 ```
 
+**Ids have to be unique across the whole trial,** and not just within a category. If two sites use the same id, `assign` gives the second the first's assignment, and draws and records nothing. So check an id before you enroll it. This example, like the later one, goes at the end of that `main`.
+
+```stet
+(id, site) = ("P01", "York")
+if trial.category_of(id) is some(its_site) and its_site != site {
+  Console.print("{id} is already in {its_site}, so {site} needs another id")
+} else {
+  enrolled = trial.assign(id, site)
+  saved = trial.save()
+  Console.print("{id} gets the {enrolled.group}")
+}
+```
+
+Don't use an assignment's `category` for this. It's the name that the assignment was made under, which another category may have after a rename. No check can tell two people apart if one site gives them the same id.
+
 demo/main.stet is a longer example, with a withdrawal, two amendments and all the reports.
 
 | Call | What it does |
@@ -32,6 +47,7 @@ demo/main.stet is a longer example, with a withdrawal, two amendments and all th
 | `Trial.new(plan, secret)` | Starts a trial. Each block size has to hold the exact ratio. The secret needs 16 to 64 bytes, or it fails with `ShortSeed` or `LongSeed`. It should be random, and must be used for one trial only. |
 | `assign(subject, category)` | Returns the subject's assignment, which is the original one if it has been asked about before. Refuses a retyped id (see below), and a new subject in a closed category. |
 | `find(subject)`, `assignments()` | Look up one assignment, or list them in order of arrival. |
+| `category_of(subject)` | Gives the present name of the subject's category, even if it's closed or the subject has withdrawn. An id that isn't on record, byte for byte, has none. |
 | `withdraw(subject)`, `has_withdrawn(subject)` | Record that a subject has left, and ask. Its assignment stands, and its place stays used. |
 | `amend(change, reason)` | Adds, closes, reopens or renames a category, or changes the block sizes (see below). |
 | `starting_plan`, `plan`, `amendments` | These fields give the plan that the trial started with, the plan now in force, and the amendments in order. |
@@ -117,6 +133,7 @@ These hold for every plan, secret and order of calls, however long the trial, as
 - **The draws.** Every block's size and every place's group is the one that the recipe above gives, with the whole secret as the key. No two categories draw from the same text, whatever they are or were called. A secret under 16 bytes is refused, and a new trial refuses one of over 64.
 - **Balance.** No category's imbalance ever passes the bound that `balance` states, and the whole trial's never passes that of `overall_balance`. This counts those who withdrew, and nothing bounds the imbalance of those who remain. The bound comes from the largest size ever allowed, and never falls. Both reports give the true counts of subjects assigned and remaining, and work out the imbalances from them as "The reports" says. The fractions are in lowest terms, so `==` compares their values.
 - **Asking again** about an id returns the original assignment and changes nothing, whatever category is passed. So ids have to be unique across the whole trial, and not just within a category.
+- **A subject's category.** `category_of` gives the present name of the category that the subject was assigned in, after any amendments and in a restored trial, and never another category's name. It gives none just for an id that isn't on record.
 - **A new subject** changes nobody else's assignment. It's refused only if its id is blank or alike to one on record, or its category is unknown or closed. A refusal changes nothing.
 - **Retyped ids.** No call on a trial, new or restored, gives a place to a new id that's alike to one on record. `assign` refuses it as `:alike_subject` in any category, and gives the earliest such id. Which ids count as alike is only tested.
 - **A withdrawal** changes no assignment and reopens no place, and later arrivals get the groups that they would have had anyway (proved.stet).

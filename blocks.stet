@@ -291,6 +291,22 @@ pub fn Trial.find(self, subject: Str) -> Assignment? {
   @entries.get(subject)?.assignment
 }
 
+// Returns the present name of the subject's category, or none if that exact id isn't on record.
+// Ask before an enrollment, to see whether another category has used the id. An assignment can't
+// show that, since it keeps the name that it was made under.
+pub fn Trial.category_of(self, subject: Str) -> Text? {
+  claim if @find(subject) is some(told) {
+    category_at(told.number, told.category, @starting_plan, @amendments) is some(category)
+      and result is some(name)
+      and categories_after(@starting_plan, @amendments).get(category) == name
+  } else {
+    result is none
+  }
+
+  entry = try @entries.get(subject)
+  @plan.categories[entry.category]
+}
+
 // Returns every assignment, in order of arrival.
 pub fn Trial.assignments(self) -> List<Assignment> {
   claim result.size == @entries.size

@@ -99,3 +99,31 @@ pub proof fn overall_reports_ignore_names(one: Trial, other: Trial) {
   claim one.overall_balance() == other.overall_balance()
   claim identical(one.overall_guessability(), other.overall_guessability())
 }
+
+// A category that asks about an id is told its own name only if the id is in it, and no amendment
+// changes which category that is. So a rename can't pass one site's subject off as another's.
+pub fn amend_and_look_up(
+  edit trial: Trial,
+  change: Change,
+  reason: Str,
+  subject: Str,
+  category: Int,
+) {
+  proved require 0 <= category < trial.plan.categories.size
+  proved require trial.category_of(subject) == trial.plan.categories[category]
+  claim category < trial.plan.categories.size
+  claim every at, name in trial.plan.categories {
+    (trial.category_of(subject) == name) == (at == category)
+  }
+
+  _ = trial.amend(change, reason)
+}
+
+// A new subject is in the category that enrolled it, and asking again from another doesn't move it.
+pub fn assign_and_look_up(edit trial: Trial, subject: Str, category: Text) {
+  claim if succeeds {
+    trial.category_of(subject) == ((old trial).category_of(subject) else category)
+  }
+
+  _ = trial.assign(subject, category)
+}

@@ -212,8 +212,12 @@ test "an amended trial agrees with a plain one, and with one that's restored" (
     check_balance(trial.overall_balance(), model.answers, Set(), bound * model.sites().size)
     for site in model.sites() {
       expect trial.is_open(site) == not model.is_closed(site)
-      check_balance(trial.balance(site), model.answers_in(site), Set(), bound)
+      answers = model.answers_in(site)
+      check_balance(trial.balance(site), answers, Set(), bound)
+      for told in answers { expect trial.category_of(told.subject) == site }
     }
+
+    for id in ["p0", "P0 ", "P{model.answers.size}"] { expect trial.category_of(id) is none }
   }
 }
 
