@@ -1,7 +1,9 @@
 // The owner's examples of asking about a subject, whose id may be mistyped or used at two sites.
 
-import ../blocks { Assignment }
-import ./cases { start }
+import ../blocks { Assignment, Refusal, Trace, Trial }
+import ../record
+import ../seed { Seed }
+import ./cases { key, start }
 
 test "a subject's category shows that two sites used one id, whatever they're called" {
   var run = start()
@@ -26,4 +28,32 @@ test "a subject's category shows that two sites used one id, whatever they're ca
   run.end_step()
   expect run.trial.category_of("001") == "Leeds General"
   for id in ["003", "001 "] { expect run.trial.category_of(id) is none }
+}
+
+test "only an id that's on record is told whether it has withdrawn" {
+  var run = start()
+  expect run.enroll(1, 2) == "BA"
+  run.trial.withdraw("P01")
+  run.end_step()
+  expect run.trial.has_withdrawn("P01") and not run.trial.has_withdrawn("P02")
+
+  saved = run.trial.save()
+  for id in ["p01", "P01 ", "P99", ""] {
+    expect run.trial.has_withdrawn(id) fails Refusal.unknown_subject(named) and named == id
+    run.end_step()
+    expect run.trial.save() == saved
+  }
+}
+
+test "each of an old record's alike ids withdraws by itself" {
+  alike = ["P01", "P01 ", "p01"]
+  var run = start()
+  expect run.enroll(1, 3) == "BAB"
+  traces = run.trial.traces().map(each => Trace { ..each, subject: alike[each.number - 1] })
+  run.trial = Trial.restore(record.write(run.trial.plan, traces, [], Seed(key)), key)
+
+  run.trial.withdraw("p01")
+  run.end_step()
+  expect alike.map(id => run.trial.has_withdrawn(id)) == [false, false, true]
+  expect run.trial.has_withdrawn("p01 ") fails Refusal.unknown_subject("p01 ")
 }
