@@ -401,6 +401,7 @@ fn Trial.give_place(edit self, subject: Str, category: Str) -> Assignment fails 
 // Records that a subject has left. It keeps its assignment, and its place stays used.
 pub fn Trial.withdraw(edit self, subject: Str) fails Refusal {
   claim fails == ((old self).find(subject) is none)
+  claim if fails { fails Refusal.unknown_subject(named) and named == subject }
   claim if succeeds { @has_withdrawn(subject) } else { identical(self, old self) }
   claim every other: Text {
     other == subject or @has_withdrawn(other) == (old self).has_withdrawn(other)
@@ -416,8 +417,8 @@ pub fn Trial.withdraw(edit self, subject: Str) fails Refusal {
 }
 
 pub fn Trial.has_withdrawn(self, subject: Str) -> Bool {
-  claim result == @withdrawn.has(subject)
-  claim if result { @find(subject) is not none }
+  claim fails == (@find(subject) is none)
+  claim if succeeds { result == @withdrawn.has(subject) }
 
   @withdrawn.has(subject)
 }
