@@ -38,7 +38,7 @@ None.
 - A new trial refuses a secret of over 64 bytes, but a restore accepts one. If the plan is unsound too, that's the error that's given.
 - The names of groups and categories are compared byte for byte.
 - A blank subject is refused.
-- Withdrawing twice is the same as withdrawing once. Withdrawing a subject who was never assigned is refused.
+- Withdrawing twice is the same as withdrawing once.
 - A saved record may be reformatted as JSON, but any other change to it is refused. So a running trial's plan can only be changed by an amendment.
 - Leaving `"weight":1` out of a saved record counts as reformatting it, since a weight is 1 by default. So does adding `"amendments":[]` to a record that has none.
 - The watcher counts two groups as tied if their chances are within 1e-12, so that rounding doesn't decide a guess.

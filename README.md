@@ -48,7 +48,7 @@ demo/main.stet is a longer example, with a withdrawal, two amendments and all th
 | `assign(subject, category)` | Returns the subject's assignment, which is the original one if it has been asked about before. Refuses a retyped id (see below), and a new subject in a closed category. |
 | `find(subject)`, `assignments()` | Look up one assignment, or list them in order of arrival. |
 | `category_of(subject)` | Gives the present name of the subject's category, even if it's closed or the subject has withdrawn. An id that isn't on record, byte for byte, has none. |
-| `withdraw(subject)`, `has_withdrawn(subject)` | Record that a subject has left, and ask. Its assignment stands, and its place stays used. |
+| `withdraw(subject)`, `has_withdrawn(subject)` | Record that a subject has left, and ask. Its assignment stands, and its place stays used. Both refuse an id that isn't on record, byte for byte, as `:unknown_subject(id)`. |
 | `amend(change, reason)` | Adds, closes, reopens or renames a category, or changes the block sizes (see below). |
 | `starting_plan`, `plan`, `amendments` | These fields give the plan that the trial started with, the plan now in force, and the amendments in order. |
 | `is_open(category)` | Says whether a category takes new subjects. Refuses an unknown one. |
@@ -96,7 +96,7 @@ Neither an amendment nor a refusal shows where a block ends. Versions of this pa
 ## Retyped ids
 Two ids are *alike* if they're equal once white space is dropped from both ends of each, and A to Z are taken as a to z. White space is whatever makes a subject blank: Unicode's spaces, tabs and line breaks, and the zero-width U+200B to U+200D, U+2060 and U+FEFF.
 
-An id that's on record, byte for byte, gives its original assignment. `assign` refuses any other id that's alike to one on record, whatever category is passed, and even if that subject has withdrawn. It fails with `:alike_subject(id)`, which gives the id on record but not its group, and nothing changes. Ids are never merged. They're recorded as given, and looking up, tracing and withdrawing need the exact id.
+An id that's on record, byte for byte, gives its original assignment. `assign` refuses any other id that's alike to one on record, whatever category is passed, and even if that subject has withdrawn. It fails with `:alike_subject(id)`, which gives the id on record but not its group, and nothing changes. Ids are never merged. They're recorded as given, and looking up, tracing, withdrawing and asking about a withdrawal need the exact id.
 
 **Any other misspelling is a new subject, and gets a new draw.** "P01", "P 01" and "P1" are three subjects. "É1" and "é1" are two, as are two encodings of "é".
 
@@ -136,7 +136,7 @@ These hold for every plan, secret and order of calls, however long the trial, as
 - **A subject's category.** `category_of` gives the present name of the category that the subject was assigned in, after any amendments and in a restored trial, and never another category's name. It gives none just for an id that isn't on record.
 - **A new subject** changes nobody else's assignment. It's refused only if its id is blank or alike to one on record, or its category is unknown or closed. A refusal changes nothing.
 - **Retyped ids.** No call on a trial, new or restored, gives a place to a new id that's alike to one on record. `assign` refuses it as `:alike_subject` in any category, and gives the earliest such id. Which ids count as alike is only tested.
-- **A withdrawal** changes no assignment and reopens no place, and later arrivals get the groups that they would have had anyway (proved.stet).
+- **A withdrawal** changes no assignment and reopens no place, and later arrivals get the groups that they would have had anyway (proved.stet). `has_withdrawn` says whether that subject has withdrawn, after any amendments and in a restored trial. It and `withdraw` refuse just the ids that aren't on record, with the same refusal.
 - **An amendment** changes no assignment, trace or block that has begun. It's refused for just the reasons in "Amending a trial", a blank reason first, and a refusal changes nothing. Otherwise it goes last in `amendments`, with its number, change, reason and count of subjects. No call alters an earlier amendment or the starting plan, and the plan in force and `is_open` always follow from them. Every subject's category was open when the subject arrived.
 - **A rename** changes no figure in any report, and the category keeps its position in the plan. It goes on to deal the same groups, in the same blocks, as a trial without the rename that has the same arrivals, withdrawals and other amendments (proved.stet). That comparison leaves out an amendment that only one of the two would accept, such as reusing the old name, but "The draws" holds then too. Each assignment has the name that its category had when the subject arrived.
 - **Saving.** A saved record has the starting plan, every trace, every amendment and a valid seal. A record is only restored if its seal is right for the secret, and the trial then has just that starting plan, those traces and those amendments. Any change to one of them changes the text that's sealed.

@@ -402,9 +402,9 @@ fn Trial.give_place(edit self, subject: Str, category: Str) -> Assignment fails 
 pub fn Trial.withdraw(edit self, subject: Str) fails Refusal {
   claim fails == ((old self).find(subject) is none)
   claim if fails { fails Refusal.unknown_subject(named) and named == subject }
-  claim if succeeds { @has_withdrawn(subject) } else { identical(self, old self) }
+  claim if succeeds { @withdrawn.has(subject) } else { identical(self, old self) }
   claim every other: Text {
-    other == subject or @has_withdrawn(other) == (old self).has_withdrawn(other)
+    other == subject or @withdrawn.has(other) == (old @withdrawn).has(other)
   }
 
   claim @same_but_for_withdrawals(old self)
@@ -416,10 +416,13 @@ pub fn Trial.withdraw(edit self, subject: Str) fails Refusal {
   }
 }
 
-pub fn Trial.has_withdrawn(self, subject: Str) -> Bool {
+// Refuses an id that isn't on record, since "no" would pass for a subject who's still taking part.
+pub fn Trial.has_withdrawn(self, subject: Str) -> Bool fails Refusal {
   claim fails == (@find(subject) is none)
+  claim if fails { fails Refusal.unknown_subject(named) and named == subject }
   claim if succeeds { result == @withdrawn.has(subject) }
 
+  if not @entries.has(subject) { fail :unknown_subject(subject) }
   @withdrawn.has(subject)
 }
 
@@ -545,7 +548,7 @@ pub fn Trial.is_open(self, category: Str) -> Bool fails Refusal {
 pub fn Trial.trace_of(self, subject: Str) -> Trace? {
   claim (result is none) == (@find(subject) is none)
   claim if result is some(found) {
-    is_trace_of(found, @entries[subject]) and found.has_withdrawn == @has_withdrawn(subject)
+    is_trace_of(found, @entries[subject]) and found.has_withdrawn == @withdrawn.has(subject)
   }
 
   @traced(try @entries.get(subject))
@@ -598,7 +601,7 @@ fn Trial.traced(self, entry: Entry) -> Trace {
     block,
     block_size,
     position,
-    has_withdrawn: @has_withdrawn(subject),
+    has_withdrawn: @withdrawn.has(subject),
   }
 }
 

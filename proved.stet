@@ -131,9 +131,7 @@ pub fn assign_and_look_up(edit trial: Trial, subject: Str, category: Text) {
 // Once a subject has withdrawn, no way of typing its id gets the answer that it hasn't, unless
 // that's the exact id of someone else on record.
 pub fn withdraw_and_ask(edit trial: Trial, subject: Str, typed: Str) -> Bool {
-  claim if succeeds and not result {
-    trial.find(typed) is some(told) and told.subject != subject
-  }
+  claim if succeeds and not result { trial.find(typed) is some(told) and told.subject != subject }
 
   trial.withdraw(subject)
   trial.has_withdrawn(typed)

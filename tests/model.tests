@@ -60,6 +60,15 @@ test "a trial agrees with a plain list" (secret: [u8; 16], steps: List<Step>) {
       }
     }
 
+    for subject in 0..24 {
+      id = "{subject}"
+      if answers.any(each => each.subject == id) {
+        expect trial.has_withdrawn(id) == gone.has(id)
+      } else {
+        expect trial.has_withdrawn(id) fails :unknown_subject(named) and named == id
+      }
+    }
+
     expect trial.assignments() == answers
     check_balance(trial.overall_balance(), answers, gone, 4)
     for site in Site.all {
