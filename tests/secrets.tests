@@ -1,11 +1,11 @@
-// Someone may publish a secret's SHA-256, to show that it was fixed in advance. That mustn't give
-// the trial away.
+// Nothing that's easier to come by may work just as a new trial's secret does. That goes for a few
+// of its bytes, and for its SHA-256, which someone may publish to show that it was fixed in
+// advance.
 
 import sha256
-import ../blocks { LongSeed, ShortSeed, Trial }
+import ../blocks { LongSeed, PlanError, ShortSeed, Trial }
 import ../helpers { plan_of }
-
-const key = "0123456789abcdef"
+import ./cases { Run, key }
 
 fn start(secret: [u8]) -> Trial { Trial.new(plan_of([1, 1], [4], ["Leeds", "York"]), secret) }
 
@@ -28,4 +28,48 @@ test "no trial starts with a secret that its SHA-256 stands in for" (fill: u8) {
     trial = start(secret) catch _ { continue }
     expect Trial.restore(trial.save(), sha256.sha256(secret)) fails :seal_mismatch
   }
+}
+
+fn padded(bytes: [u8], zeros: Size) -> List<u8> { concat([bytes, List.filled(zeros, u8(0))]) }
+
+test "zeros at its end don't get a short secret accepted" {
+  expect start(padded("", each(16, 64))) fails ShortSeed {}
+  expect start(padded("1234", 28)) fails ShortSeed {}
+  expect start(padded("0123456789a", 5)) fails ShortSeed {}
+  expect start("0123456789ab") fails ShortSeed {}
+}
+
+test "a secret may end in zeros after its twelfth byte, and other zeros count" {
+  (secret, groups) =
+    each((padded("0123456789ab", 4), "AABBAABB"), (concat([padded("", 15), "1"]), "ABABBBAA"))
+  var run = Run(start(secret), secret)
+  expect run.enroll(1, 8) == groups
+}
+
+test "an unsound plan and a long secret keep their errors when the secret is all zeros" {
+  expect start(padded("", 65)) fails LongSeed { limit: 64 }
+  expect Trial.new(
+    plan_of([1, 1], [3]),
+    padded("", each(4, 16, 65)),
+  ) fails PlanError.block_size_misfits_ratio(3)
+}
+
+// Saved by a version that accepted 16 zero bytes. Every later version has to restore it.
+const with_zero_secret = `{"plan":{"groups":[{"name":"A","weight":1},{"name":"B","weight":1}],`
+  + `"block_sizes":[4],"categories":["Leeds","York"]},"traces":[`
+  + `{"number":1,"subject":"P01","category":"Leeds","group":"A",`
+  + `"block":1,"block_size":4,"position":1,"has_withdrawn":false},`
+  + `{"number":2,"subject":"P02","category":"Leeds","group":"B",`
+  + `"block":1,"block_size":4,"position":2,"has_withdrawn":false},`
+  + `{"number":3,"subject":"P03","category":"Leeds","group":"A",`
+  + `"block":1,"block_size":4,"position":3,"has_withdrawn":false},`
+  + `{"number":4,"subject":"P04","category":"Leeds","group":"B",`
+  + `"block":1,"block_size":4,"position":4,"has_withdrawn":false}],`
+  + `"seal":"3e33c4f9b7aa3da8d856d7ab37a80e0a2d76004d5c7bb7863abe7edf281d34ae"}`
+
+test "a running trial whose secret is all zeros goes on" {
+  secret = padded("", 16)
+  var run = Run(Trial.restore(with_zero_secret, secret), secret)
+  expect run.trial.save() == with_zero_secret
+  expect run.enroll(1, 4) == "ABAB" and run.enroll(5, 8) == "BABA"
 }
