@@ -243,6 +243,11 @@ pub fn Trial.new(take plan: Plan, secret: [u8]) -> Trial fails PlanError | Short
   claim if succeeds { result.seed.is_from(secret) and 16 <= secret.size <= 64 }
   claim if fails LongSeed(refusal) { secret.size > 64 and refusal.limit == 64 }
 
+  // HMAC pads its key with zeros, so such a secret works just like its first 11 bytes.
+  spec is_padded = secret.size <= 64 and every at in 11..secret.size { secret[at] == 0 }
+  claim if succeeds { not is_padded }
+  claim if fails ShortSeed(_) { secret.size < 16 or is_padded }
+
   trial = Trial.empty(plan, secret)
   if secret.size > max_new_seed_size { fail LongSeed { limit: max_new_seed_size } }
   trial

@@ -39,6 +39,25 @@ test "zeros at its end don't get a short secret accepted" {
   expect start("0123456789ab") fails ShortSeed {}
 }
 
+// This asks HMAC itself which secrets work alike.
+test "a secret of 16 to 64 bytes is refused just if it works like one of under 12" (
+  head: [u8; 11],
+  last: u8,
+) {
+  for size in [16, 17, 32, 63, 64] {
+    for at in 0..size {
+      var secret = padded(head, size - 11)
+      secret[at] = last
+      code = sha256.hmac_bytes(secret, "place:1:Leeds")
+      if code == sha256.hmac_bytes(secret[..11], "place:1:Leeds") {
+        expect start(secret) fails ShortSeed {}
+      } else {
+        _ = start(secret)
+      }
+    }
+  }
+}
+
 test "a secret may end in zeros after its twelfth byte, and other zeros count" {
   (secret, groups) =
     each((padded("0123456789ab", 4), "AABBAABB"), (concat([padded("", 15), "1"]), "ABABBBAA"))
