@@ -35,7 +35,7 @@ None.
 - Asking about a subject again under another category returns the original assignment, which names the original category. That holds even if the new category is unknown or closed, or the subject has withdrawn. The name is the one that it was made under, even if another category now has it.
 - A ratio is reduced to lowest terms, so 2:2 allows a block of 2.
 - A plan needs at least two groups, one block size and one category. A name or a size that's listed twice is refused, and so is a blank name.
-- A new trial refuses a secret of over 64 bytes, but a restore accepts one. If the plan is unsound too, that's the error that's given.
+- A new trial gives an unsound plan's error before any about the secret. A secret of over 64 bytes is too long, even if it's all zeros.
 - The names of groups and categories are compared byte for byte.
 - A blank subject is refused.
 - Withdrawing twice is the same as withdrawing once.

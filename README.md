@@ -44,7 +44,7 @@ demo/main.stet is a longer example, with a withdrawal, two amendments and all th
 
 | Call | What it does |
 |-|-|
-| `Trial.new(plan, secret)` | Starts a trial. Each block size has to hold the exact ratio. The secret needs 16 to 64 bytes, or it fails with `ShortSeed` or `LongSeed`. It should be random, and must be used for one trial only. |
+| `Trial.new(plan, secret)` | Starts a trial. Each block size has to hold the exact ratio. The secret needs 16 to 64 bytes, and at least 12 once the zero bytes at its end are dropped, or it fails with `ShortSeed` or `LongSeed`. It should be random, and must be used for one trial only. |
 | `assign(subject, category)` | Returns the subject's assignment, which is the original one if it has been asked about before. Refuses a retyped id (see below), and a new subject in a closed category. |
 | `find(subject)`, `assignments()` | Look up one assignment, or list them in order of arrival. |
 | `category_of(subject)` | Gives the present name of the subject's category, even if it's closed or the subject has withdrawn. An id that isn't on record, byte for byte, has none. |
@@ -60,6 +60,8 @@ demo/main.stet is a longer example, with a withdrawal, two amendments and all th
 For a trial without categories, declare just one. To balance on several factors, declare each combination, such as "Leeds, over 65".
 
 **Keep the secret, the traces and the saved record from anyone who enrolls subjects.** The secret gives away every future group, and the others show where blocks end. An `Assignment` shows neither.
+
+**Nothing can tell whether a secret is random,** so take it from `Random.bytes(32)`. Zero bytes at a secret's end add nothing to it, so a new trial refuses a buffer that was never filled, or "1234" padded with zeros. But it accepts "0123456789abcdef", which is as easy to guess. A saved trial with a padded secret still restores, and anyone who guesses that secret knows its groups.
 
 **If a running trial's secret is over 64 bytes, never publish its SHA-256,** even to show that the secret was fixed in advance. That hash works just as the secret does. A new trial refuses such a secret, but a saved one still restores with it.
 
@@ -130,7 +132,7 @@ An amendment applies to the subjects whose `number` is greater than its `after_s
 These hold for every plan, secret and order of calls, however long the trial, as long as you keep one live trial and restore only its latest record. An older record is accepted too, and the subjects that it lacks may then get other groups.
 - **Blocks.** In `traces()`, every finished block has the plan's exact ratio. A block has one of the sizes in force when it began, keeps that size, and is finished before its category starts another, with no position skipped or repeated. A category's traces are taken together, under whichever name they came (audit.stet).
 - **The record.** `assignments()` and `traces()` list every subject once, in order of arrival. They, `find` and `trace_of` all give the group that the subject was told, and a trace gives the place that it was dealt and whether it has withdrawn.
-- **The draws.** Every block's size and every place's group is the one that the recipe above gives, with the whole secret as the key. No two categories draw from the same text, whatever they are or were called. A secret under 16 bytes is refused, and a new trial refuses one of over 64.
+- **The draws.** Every block's size and every place's group is the one that the recipe above gives, with the whole secret as the key. No two categories draw from the same text, whatever they are or were called. A secret under 16 bytes is refused, and a new trial also refuses one of over 64, or of under 12 without the zeros at its end. It calls no other secret too short or too long.
 - **Balance.** No category's imbalance ever passes the bound that `balance` states, and the whole trial's never passes that of `overall_balance`. This counts those who withdrew, and nothing bounds the imbalance of those who remain. The bound comes from the largest size ever allowed, and never falls. Both reports give the true counts of subjects assigned and remaining, and work out the imbalances from them as "The reports" says. The fractions are in lowest terms, so `==` compares their values.
 - **Asking again** about an id returns the original assignment and changes nothing, whatever category is passed. So ids have to be unique across the whole trial, and not just within a category.
 - **A subject's category.** `category_of` gives the present name of the category that the subject was assigned in, after any amendments and in a restored trial, and never another category's name. It gives none just for an id that isn't on record.
@@ -151,10 +153,11 @@ These hold for every plan, secret and order of calls, however long the trial, as
 - That a sound plan is accepted, and which error an unsound one gets.
 - That the bounds can really be reached in a trial that's never amended. After an amendment they may be higher than anything that can still happen.
 - Which refusal an amendment gets, if its reason isn't blank, and that no answer to one shows where a block ends, which is checked against a plain trial that has no blocks.
+- That the secrets that are refused for their zeros are the ones that HMAC treats like a secret of under 12 bytes.
 - That sizes and orders are equally likely, that changing any one byte of the secret changes the draws, and that draws and seals match Python's.
 - The watcher's `guessed`, `certain` and `rate()`, including ties, and that an amendment leaves them as they were. Short histories, with and without changes of size, are checked against a version that tries every way of cutting them into blocks, and trials of 2,400 subjects in 40 categories against a plain watcher. That no other watcher does better follows from Bayes' rule if the draws are random, and isn't proved.
 - Which ids are alike (ids.stet). Every Unicode character is tried at both ends of an id, and inside it.
-- That `restore` accepts every record that `save` writes, including those with amendments, renames, alike ids or a long secret, and which error it gives for a damaged one. That a trial that's never amended saves the same text as it did before there were amendments, and one with no rename as it did before there were renames.
+- That `restore` accepts every record that `save` writes, including those with amendments, renames, alike ids, or a long or padded secret, and which error it gives for a damaged one. That a trial that's never amended saves the same text as it did before there were amendments, and one with no rename as it did before there were renames.
 - That the compiler refuses a program that copies a trial (test/misuse.sh).
 
 test/large.stet assigns 500,000 subjects in 1,000 categories, which takes under a second, as does restoring them. It then retypes every id, and each is refused. A second trial has 400,000 amendments as well, and assigns no slower. A third has 300,000 renames, and reuses one name 100,000 times.

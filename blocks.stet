@@ -17,7 +17,7 @@ import ./fraction
 import ./ids { are_alike }
 import ./imbalance { bound_widens, bounds_add, is_imbalance, is_within }
 import ./record
-import ./seed { Seed, Stream, max_new_seed_size }
+import ./seed { Seed, Stream, max_new_seed_size, min_new_unpadded_size, unpadded_size }
 import ./watcher
 
 pub type Plan = design.Plan
@@ -250,10 +250,12 @@ pub fn Trial.new(take plan: Plan, secret: [u8]) -> Trial fails PlanError | Short
 
   trial = Trial.empty(plan, secret)
   if secret.size > max_new_seed_size { fail LongSeed { limit: max_new_seed_size } }
+  if unpadded_size(secret) < min_new_unpadded_size { fail ShortSeed {} }
   trial
 }
 
-// A trial with no subjects yet. It takes a long secret too, since a saved trial may have one.
+// A trial with no subjects yet. It takes a long or padded secret too, since a saved trial may have
+// one.
 fn Trial.empty(take plan: Plan, secret: [u8]) -> Trial fails PlanError | ShortSeed {
   claim if succeeds { result.plan == old plan and result.entries.size == 0 }
   claim if succeeds {

@@ -18,8 +18,8 @@ pub fn plan_of(weights: [Int], block_sizes: [Int], categories: [Str] = ["all"]) 
 // A different seed for each number.
 pub fn secret(number: Int = 0) -> List<u8> { concat(["a seed for tests, number {number}"]) }
 
-// A trial with no subjects. If its secret is too long for a new trial, it's a restored one.
+// A trial with no subjects. If a new trial can't have its secret, it's a restored one.
 pub fn empty_trial(plan: Plan, key: [u8]) -> Trial {
-  if key.size <= 64 { return Trial.new(plan, key) }
+  if key.size <= 64 and key[11..].any(byte => byte != 0) { return Trial.new(plan, key) }
   Trial.restore(record.write(plan, [], [], Seed(key)), key)
 }

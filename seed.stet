@@ -9,10 +9,24 @@ import sha256
 // A shorter secret could be found by trying each one against the assignments so far.
 pub const min_seed_size = 16
 
+// HMAC pads its key with zeros, so those at a secret's end add nothing to it. This is how many
+// bytes a new trial's secret needs without them. It's under 16 because one random secret in 256
+// ends in a zero.
+pub const min_new_unpadded_size = 12
+
+// A secret's size once the zeros at its end are dropped.
+pub fn unpadded_size(secret: [u8]) -> Int {
+  last = secret.find_last_where(byte => byte != 0) else return 0
+  last + 1
+}
+
 pub data ShortSeed {}
 
 ShortSeed is Shown {
-  fn text(self) -> Text { "a seed needs at least {min_seed_size} bytes" }
+  fn text(self) -> Text {
+    "a seed needs at least {min_seed_size} bytes, and a new trial's needs at least "
+      + "{min_new_unpadded_size} once the zero bytes at its end are dropped"
+  }
 }
 
 // HMAC replaces a longer key with its SHA-256, so that hash would give the trial away. Only a new

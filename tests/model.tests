@@ -3,6 +3,7 @@
 import ../blocks {
   Amendment, AmendmentRefusal, Assignment, Balance, Change, Group, Plan, Trace, Trial,
 }
+import ../helpers { empty_trial }
 
 type Subject = Int where 0 <= it < 24
 type Site = north | south
@@ -38,7 +39,7 @@ fn check_balance(balance: Balance, assigned: [Assignment], gone: Set<Text>, boun
 
 test "a trial agrees with a plain list" (secret: [u8; 16], steps: List<Step>) {
   var trial =
-    Trial.new(Plan { groups, block_sizes: [6, 12], categories: ["north", "south"] }, secret)
+    empty_trial(Plan { groups, block_sizes: [6, 12], categories: ["north", "south"] }, secret)
   var answers = List<Assignment>(), gone = Set<Text>()
   for step in steps {
     match step {
@@ -200,7 +201,7 @@ test "an amended trial agrees with a plain one, and with one that's restored" (
   events: List<Event>,
   restarts: Bool,
 ) {
-  var trial = Trial.new(Plan { groups, block_sizes: [6], categories: ["north"] }, secret)
+  var trial = empty_trial(Plan { groups, block_sizes: [6], categories: ["north"] }, secret)
   var model = Model {}
   for event in events {
     match event {
@@ -239,7 +240,7 @@ test "a trial with renames deals and reports just as one without them" (
   restarts: Bool,
 ) {
   plan = Plan { groups, block_sizes: [6, 12], categories: ["north", "south"] }
-  var renamed = Trial.new(plan, secret), plain = Trial.new(plan, secret)
+  var renamed = empty_trial(plan, secret), plain = empty_trial(plan, secret)
   var names = copy plan.categories, told_names = List<Text>()
   for turn in turns {
     match turn {

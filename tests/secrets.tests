@@ -17,7 +17,9 @@ test "a new trial takes a secret of 64 bytes, and none that's longer" {
 
 test "a long secret and a short one have their own errors, which give the limits" {
   expect start(key[..15]) fails ShortSeed {}
-  expect "{ShortSeed {}}" == "a seed needs at least 16 bytes"
+  expect "{ShortSeed {}}"
+    == "a seed needs at least 16 bytes, and a new trial's needs at least 12 "
+      + "once the zero bytes at its end are dropped"
   expect "{LongSeed { limit: 64 }}" == "a new trial's seed can have at most 64 bytes"
 }
 
