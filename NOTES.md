@@ -44,3 +44,4 @@ None.
 - The watcher counts two groups as tied if their chances are within 1e-12, so that rounding doesn't decide a guess.
 - Asking whether an unknown category is open is refused, as its reports are.
 - The same block sizes in another order are a change, since a size is drawn by its index.
+- A printed change gives each name as it is, between quotes, with nothing escaped, as a refusal does.

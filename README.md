@@ -16,7 +16,7 @@ fn main() {
   secret = Random.bytes(32)  // Store this once, away from the people who enroll subjects.
   var trial = Trial.new(plan, secret)
   assignment = trial.assign("P01", "Leeds")
-  saved = trial.save()  // Store this after each change, before you tell anyone the result.
+  var saved = trial.save()  // Store this after each change, before you tell anyone the result.
   Console.print("P01 gets the {assignment.group}")
 
   trial = Trial.restore(saved, secret)
@@ -40,7 +40,7 @@ if trial.category_of(id) is some(its_site) and its_site != site {
 
 Don't use an assignment's `category` for this. It's the name that the assignment was made under, which another category may have after a rename. No check can tell two people apart if one site gives them the same id.
 
-demo/main.stet is a longer example, with a withdrawal, two amendments and all the reports.
+demo/main.stet is a longer example, with a withdrawal, two amendments and all the reports. To run it in your project, change its `import blocks` to `import lab/blocks`.
 
 | Call | What it does |
 |-|-|
@@ -81,7 +81,7 @@ for made in trial.amendments {
 }
 ```
 
-`amend` returns the `Amendment` that it recorded, or fails with an `AmendmentRefusal` and changes nothing. A blank reason is refused first, as `:blank_reason`. Groups and their ratio never change.
+`amend` returns the `Amendment` that it recorded, or fails with an `AmendmentRefusal` and changes nothing. A blank reason is refused first, as `:blank_reason`. Groups and their ratio never change. A `Change` prints in words, such as `set block sizes to 6, 9, 12` or `rename category "Leeds" to "Leeds General"`.
 
 | Change | What it does | Refused as |
 |-|-|-|
@@ -159,5 +159,6 @@ These hold for every plan, secret and order of calls, however long the trial, as
 - Which ids are alike (ids.stet). Every Unicode character is tried at both ends of an id, and inside it.
 - That `restore` accepts every record that `save` writes, including those with amendments, renames, alike ids, or a long or padded secret, and which error it gives for a damaged one. That a trial that's never amended saves the same text as it did before there were amendments, and one with no rename as it did before there were renames.
 - That the compiler refuses a program that copies a trial (test/misuse.sh).
+- How a change prints, and that this page's examples and the demo run in a project that imports the package (test/importer.sh).
 
 test/large.stet assigns 500,000 subjects in 1,000 categories, which takes under a second, as does restoring them. It then retypes every id, and each is refused. A second trial has 400,000 amendments as well, and assigns no slower. A third has 300,000 renames, and reuses one name 100,000 times.

@@ -1,5 +1,6 @@
 // The changes that may be made to a running trial, and what a list of them means.
 
+import json { Json }
 import ./design { Plan, PlanError }
 
 pub type Change =
@@ -10,6 +11,21 @@ pub type Change =
   | set_block_sizes(List<Int>)
   // It's still the same category, and its old name becomes free.
   | rename_category(from: Text, to: Text)
+
+// A change is saved as its parts, and not as the words that it prints in.
+Change is Json
+
+Change is Shown {
+  fn text(self) -> Text {
+    match self {
+      :add_category(name) => "add category \"{name}\""
+      :close_category(name) => "close category \"{name}\""
+      :reopen_category(name) => "reopen category \"{name}\""
+      :set_block_sizes(sizes) => "set block sizes to {sizes.map(size => "{size}").join(", ")}"
+      :rename_category(from, to) => "rename category \"{from}\" to \"{to}\""
+    }
+  }
+}
 
 pub data Amendment {
   // Counts the trial's amendments from 1.
