@@ -67,6 +67,13 @@ For a trial without categories, declare just one. To balance on several factors,
 
 **Keep one live trial, and restore only its latest record.** A `Trial` can't be copied, so edit it where it's kept, and let tasks share it through a port (tests/sharing.tests). Where state has to be copyable, as in `shared_state` or a web page, keep the saved text instead, and restore, assign and save in one change. Nothing stops you from restoring an older record, or the same one twice, and that would deal the same places to other subjects.
 
+**Restoring and saving for each subject costs more as the record grows,** since both go through all of it. On one machine, one save and restore took 2 ms at 1,000 subjects, 27 ms at 20,000 and 142 ms at 100,000. Once that passes a server's time limit for a request, which by default is 250 ms of CPU in Stet's HTTP server, **all enrollment stops,** since the record never shrinks. Some requests fail well before that, if callers come at once.
+
+A large trial should instead keep one live `Trial` behind a port, and restore it only at start-up. `assign` itself doesn't get slower. Saving alone is about a quarter of that cost. If that's also too much:
+- In the same call to the port, add each successful `assign`, `withdraw` or `amend` to a stored log, before you tell anyone the result. If you can't, drop the live trial, and start up again.
+- Save now and then, outside any request, and store the record together with how far the log had got.
+- At start-up, restore that record, and repeat the log's later calls in order, before you take any new ones. They deal the same places again. The log has no seal, so guard it: a lost or altered call can change later subjects' groups.
+
 ## Amending a trial
 ```stet
 _ = trial.amend(:add_category("Hull"), "Hull has ethics approval")
