@@ -168,4 +168,4 @@ These hold for every plan, secret and order of calls, however long the trial, as
 - That the compiler refuses a program that copies a trial (test/misuse.sh).
 - How a change prints, and that this page's examples and the demo run in a project that imports the package (test/importer.sh).
 
-test/large.stet assigns 500,000 subjects in 1,000 categories, which takes under a second, as does restoring them. It then retypes every id, and each is refused. A second trial has 400,000 amendments as well, and assigns no slower. A third has 300,000 renames, and reuses one name 100,000 times.
+test/large.stet assigns 500,000 subjects in 1,000 categories, which takes under a second, as does restoring them. It then retypes every id, and each is refused. A second trial has 400,000 amendments as well, and assigns no slower. A third has 300,000 renames, and reuses one name 100,000 times. It's then restored, and asked for every subject's category and whether that subject has withdrawn.

@@ -135,6 +135,30 @@ fn rename_often(plan: Plan, secret: Str) {
   lap(edit start, "saving the renamed trial")
   restored = Trial.restore(saved, secret)
   lap(edit start, "restoring it")
+  for number in 0..subjects {
+    is_early = number < late_sites
+    subject = if is_early { "early subject {number}" } else { "subject {number}" }
+
+    // Each early subject's category gave up its name in the next round, if there was one.
+    category = if not is_early {
+      name
+    } else if number + 1 < late_sites {
+      "former site {number + 1}"
+    } else {
+      "site 1"
+    }
+
+    if restored.category_of(subject) != some(category) { panic("a subject's category is wrong") }
+    if restored.has_withdrawn(subject) != (not is_early and number % 2 == 0) {
+      panic("a withdrawal is wrong")
+    }
+
+    if restored.category_of("{subject} ") != none { panic("a retyped id has a category") }
+    _ = restored.has_withdrawn("{subject} ") catch :unknown_subject(_) { continue }
+    panic("a retyped id was told whether it has withdrawn")
+  }
+
+  lap(edit start, "asking about every id, as it is and retyped")
   if restored.save() != saved or restored.overall_balance() != trial.overall_balance() {
     panic("the restored trial differs")
   }
