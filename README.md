@@ -69,7 +69,7 @@ For a trial without categories, declare just one. To balance on several factors,
 
 **Restoring and saving for each subject costs more as the record grows,** since both go through all of it. On one machine, one save and restore took 2 ms at 1,000 subjects, 27 ms at 20,000 and 142 ms at 100,000. Once that passes a server's time limit for a request, which by default is 250 ms of CPU in Stet's HTTP server, **all enrollment stops,** since the record never shrinks. Some requests fail well before that, if callers come at once.
 
-A large trial should instead keep one live `Trial` behind a port, and restore it only at start-up. `assign` itself doesn't get slower. Saving alone is about a quarter of that cost. If that's also too much:
+A large trial should instead keep one live `Trial` behind a port, and restore it only at start-up. `assign` itself doesn't get slower. Saving alone is about a fifth of that cost. If that's also too much:
 - In the same call to the port, add each successful `assign`, `withdraw` or `amend` to a stored log, before you tell anyone the result. If you can't, drop the live trial, and start up again.
 - Save now and then, outside any request, and store the record together with how far the log had got.
 - At start-up, restore that record, and repeat the log's later calls in order, before you take any new ones. They deal the same places again. The log has no seal, so guard it: a lost or altered call can change later subjects' groups.
@@ -168,4 +168,4 @@ These hold for every plan, secret and order of calls, however long the trial, as
 - That the compiler refuses a program that copies a trial (test/misuse.sh).
 - How a change prints, and that this page's examples and the demo run in a project that imports the package (test/importer.sh).
 
-test/large.stet assigns 500,000 subjects in 1,000 categories, which takes under a second, as does restoring them. It then retypes every id, and each is refused. A second trial has 400,000 amendments as well, and assigns no slower. A third has 300,000 renames, and reuses one name 100,000 times. It's then restored, and asked for every subject's category and whether that subject has withdrawn.
+test/large.stet assigns 500,000 subjects in 1,000 categories, which takes about a second, as does restoring them. It then retypes every id, and each is refused. A second trial has 400,000 amendments as well, and assigns no slower. A third has 300,000 renames, and reuses one name 100,000 times. It's then restored, and asked for every subject's category and whether that subject has withdrawn.
