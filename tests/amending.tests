@@ -2,9 +2,8 @@
 
 import json
 import ../blocks { Amendment, Assignment, Change, Fraction, Refusal, Trial }
-import ../helpers { plan_of }
+import ../helpers { Run, plan_of, usual_secret, usual_trial }
 import ../record { Record }
-import ./cases { Run, key, start }
 
 // The block of each subject so far, and that block's size.
 fn Run.blocks(self) -> List<(Int, Int)> {
@@ -17,7 +16,7 @@ fn Run.score_in(self, category: Str) -> Text {
 }
 
 test "a category that's added starts its own blocks" {
-  var run = start()
+  var run = Run(usual_trial())
   expect run.enroll(1, 2) == "BA" and run.trial.overall_balance().worst_possible == 4
   expect run.enroll(3, 3, "Hull") fails :unknown_category("Hull")
   run.amend(:add_category("Hull"))
@@ -33,7 +32,7 @@ test "a category that's added starts its own blocks" {
 
 // Leeds is closed after three subjects, and reopened after four.
 fn suspend_leeds() -> Run {
-  var run = start()
+  var run = Run(usual_trial())
   expect run.enroll(1, 3) == "BAB"
   run.amend(:close_category("Leeds"))
   expect not run.trial.is_open("Leeds") and run.trial.is_open("York")
@@ -62,7 +61,7 @@ test "a closed category takes nobody new, and goes on where it stopped when it's
 }
 
 test "new sizes start with the next block, in every category" {
-  var run = start()
+  var run = Run(usual_trial())
   expect run.enroll(1, 2) == "BA"
   run.amend(:set_block_sizes([6, 8]))
   expect run.enroll(3, 4) == "BA" and run.enroll(5, 10) == "AABABB" and run.enroll(11, 12) == "BB"
@@ -75,7 +74,7 @@ test "new sizes start with the next block, in every category" {
 }
 
 test "sizes that were allowed but never used count toward the bound, and not the score" {
-  var run = start()
+  var run = Run(usual_trial())
   expect run.enroll(1, 4) == "BABA" and run.score_in("Leeds") == "3 of 4, 1 certain"
   run.amend(:set_block_sizes([8]))
   run.amend(:set_block_sizes([2]))
@@ -90,7 +89,7 @@ test "sizes that were allowed but never used count toward the bound, and not the
 }
 
 test "a category that's closed while the sizes change still finishes its block" {
-  var run = start([2, 1], [3, 6])
+  var run = Run(usual_trial(weights: [2, 1], sizes: [3, 6]))
   expect run.enroll(1, 3) == "ABB"
   run.amend(:close_category("Leeds"))
   run.amend(:set_block_sizes([9, 3]))
@@ -102,7 +101,7 @@ test "a category that's closed while the sizes change still finishes its block" 
 }
 
 test "the same sizes in another order are a change, and so is going back" {
-  var run = start([1, 1], [4, 6])
+  var run = Run(usual_trial(sizes: [4, 6]))
   run.amend(:set_block_sizes([6, 4]))
   expect run.amend(:set_block_sizes([6, 4])) fails :same_block_sizes
   run.amend(:set_block_sizes([4, 6]))
@@ -110,7 +109,7 @@ test "the same sizes in another order are a change, and so is going back" {
 
 test "the largest size can be allowed, and taken back" {
   most = Int.max_value() - 1
-  var run = start()
+  var run = Run(usual_trial())
   _ = run.enroll(1, 4)
   run.amend(:set_block_sizes([most]))
   _ = run.enroll(5, 5)
@@ -129,11 +128,11 @@ test "a record is refused if a reason is altered, or a closing is hidden or shor
     else => altered.amendments[1].after_subjects = 3
   }
 
-  expect Trial.restore(json.encode(altered), key) fails :seal_mismatch
+  expect Trial.restore(json.encode(altered), usual_secret) fails :seal_mismatch
 }
 
 test "an unknown category is neither open nor closed" {
-  expect start().trial.is_open("Hull") fails :unknown_category("Hull")
+  expect Run(usual_trial()).trial.is_open("Hull") fails :unknown_category("Hull")
 }
 
 test "the refusal's message names the closed category" {
@@ -141,13 +140,13 @@ test "the refusal's message names the closed category" {
 }
 
 test "a reason is kept as given" (middle: Text) {
-  var run = start()
+  var run = Run(usual_trial())
   run.amend(:add_category("Hull"), " \"{middle}\"\n")
   expect run.trial.amendments[0].reason == " \"{middle}\"\n"
 }
 
 test "a refused amendment says why, and changes nothing" {
-  var run = start()
+  var run = Run(usual_trial())
   run.amend(:close_category("York"))
   expect run.trial.amendments.map(each => (each.number, each.after_subjects)) == [(1, 0)]
   saved = run.trial.save()
@@ -174,7 +173,7 @@ test "a refused amendment says why, and changes nothing" {
 
 // Leeds becomes Leeds General after three subjects, and then has five more.
 fn rename_leeds() -> Run {
-  var run = start()
+  var run = Run(usual_trial())
   expect run.enroll(1, 3) == "BAB"
   run.amend(:rename_category("Leeds", "Leeds General"))
   expect run.trial.balance("Leeds General").imbalance == Fraction.new(1, 1)
@@ -201,7 +200,7 @@ test "a renamed category goes on in the same block, and its reports count everyo
 }
 
 test "earlier subjects keep the old name, and their withdrawals count under the new one" {
-  var run = start()
+  var run = Run(usual_trial())
   expect run.enroll(1, 3) == "BAB"
   run.trial.withdraw("P01")
   run.end_step()
@@ -216,7 +215,7 @@ test "earlier subjects keep the old name, and their withdrawals count under the 
 }
 
 test "a closed category stays closed when it's renamed, and can get its old name back" {
-  var run = start()
+  var run = Run(usual_trial())
   expect run.enroll(1, 2) == "BA"
   run.amend(:close_category("Leeds"))
   run.amend(:rename_category("Leeds", "Leeds General"))
@@ -231,7 +230,7 @@ test "a closed category stays closed when it's renamed, and can get its old name
 }
 
 test "a category that was added can be renamed" {
-  var run = start()
+  var run = Run(usual_trial())
   run.amend(:add_category("Hul"))
   expect run.enroll(1, 1, "Hul") == "B"
   run.amend(:rename_category("Hul", "Hull"))
@@ -241,7 +240,7 @@ test "a category that was added can be renamed" {
 }
 
 test "a category that's renamed between changes of size follows both" {
-  var run = start([2, 1], [3, 6])
+  var run = Run(usual_trial(weights: [2, 1], sizes: [3, 6]))
   run.amend(:set_block_sizes([12]))
   run.amend(:rename_category("York", "Selby"))
   run.amend(:set_block_sizes([3]))
@@ -252,7 +251,7 @@ test "a category that's renamed between changes of size follows both" {
 }
 
 test "a refused rename gives its first fault, and changes nothing" {
-  var run = start()
+  var run = Run(usual_trial())
   run.amend(:close_category("York"))
   saved = run.trial.save()
   expect run.amend(:rename_category("Leeds", "York")) fails :existing_category("York")
@@ -276,11 +275,11 @@ test "a record is refused if a rename is hidden, moved or given another name" {
     else => altered = json.decode<Record>(saved.replace("Leeds General", "Leeds Royal"))
   }
 
-  expect Trial.restore(json.encode(altered), key) fails :seal_mismatch
+  expect Trial.restore(json.encode(altered), usual_secret) fails :seal_mismatch
 }
 
 test "a category that's added under a freed name takes over nothing, not even the draws" {
-  var run = start()
+  var run = Run(usual_trial())
   var orders = Set<Text>()
   for turn in 0..4 {
     orders.add(run.enroll(20 * turn + 1, 20 * turn + 20))

@@ -1,13 +1,9 @@
 // An id that's typed again with other capitals, or pasted with a space, mustn't get a second group.
 
 import ../blocks { Refusal, Trace, Trial }
-import ../helpers { plan_of }
+import ../helpers { usual_secret, usual_trial }
 import ../record
 import ../seed { Seed }
-
-const key = "0123456789abcdef"
-
-fn new_trial() -> Trial { Trial.new(plan_of([1, 1], [4], ["Leeds", "York"]), key) }
 
 // Assigns a subject in Leeds, and returns its group and its number, as in "B1".
 fn Trial.tell(edit self, subject: Str) -> Text {
@@ -16,7 +12,7 @@ fn Trial.tell(edit self, subject: Str) -> Text {
 }
 
 test "a retyped id is refused, and uses no place" {
-  var trial = new_trial()
+  var trial = usual_trial()
   expect trial.tell("P01") == "B1"
   saved = trial.save()
   for retyped in ["P01 ", "p01"] { expect trial.tell(retyped) fails :alike_subject("P01") }
@@ -25,7 +21,7 @@ test "a retyped id is refused, and uses no place" {
 }
 
 test "an id is recorded as given, and only that finds it" {
-  var trial = new_trial()
+  var trial = usual_trial()
   expect trial.tell(" p01") == "B1" and trial.assignments()[0].subject == " p01"
   expect trial.tell("P01") fails :alike_subject(" p01")
   expect trial.find("P01") is none and trial.trace_of("P01") is none
@@ -33,22 +29,22 @@ test "an id is recorded as given, and only that finds it" {
 }
 
 test "a retyped id is refused in any category, after a withdrawal and a restore" {
-  var trial = new_trial()
+  var trial = usual_trial()
   expect trial.tell("P01") == "B1"
   trial.withdraw("P01")
-  trial = Trial.restore(trial.save(), key)
+  trial = Trial.restore(trial.save(), usual_secret)
   expect trial.assign("p01", each("York", "Hull")) fails :alike_subject("P01")
   expect trial.tell("\u{a0}P01\u{200b}") fails :alike_subject("P01")
 }
 
 test "an id that was refused isn't on record" {
-  var trial = new_trial()
+  var trial = usual_trial()
   expect trial.assign("P01", "Hull") fails :unknown_category("Hull")
   expect trial.tell("p01") == "B1"
 }
 
 test "any other misspelling is a new subject" {
-  var trial = new_trial()
+  var trial = usual_trial()
   told = ["P01", "P 01", "P1", "É1", "é1"].map(subject => trial.tell(subject))
   expect told == ["B1", "A2", "B3", "A4", "A5"]
 }
@@ -69,25 +65,25 @@ const with_alike_ids = `{"plan":{"groups":[{"name":"A","weight":1},{"name":"B","
   + `"seal":"25d74beaab80370273f069d08e37484936c829cbb4756e614dc587ce01310a62"}`
 
 test "a running trial with alike ids and a long secret goes on" {
-  long_key = key.repeat(4) + "0"
-  var trial = Trial.restore(with_alike_ids, long_key)
+  long_secret = usual_secret.repeat(4) + "0"
+  var trial = Trial.restore(with_alike_ids, long_secret)
   expect trial.save() == with_alike_ids
   expect ["P01", "P01 ", "p01"].map(subject => trial.tell(subject)) == ["B1", "A2", "B3"]
   expect trial.tell(" P01") fails :alike_subject("P01")
   expect trial.tell("P02") == "A4"
-  expect Trial.restore(trial.save(), long_key).traces() == trial.traces()
+  expect Trial.restore(trial.save(), long_secret).traces() == trial.traces()
 }
 
 test "a trial that was saved before there were amendments can be amended" {
-  long_key = key.repeat(4) + "0"
+  long_secret = usual_secret.repeat(4) + "0"
   restarts = each(false, true)
-  var trial = Trial.restore(with_alike_ids, long_key)
+  var trial = Trial.restore(with_alike_ids, long_secret)
   _ = trial.amend(:add_category("Hull"), "protocol 2")
-  if restarts { trial = Trial.restore(trial.save(), long_key) }
+  if restarts { trial = Trial.restore(trial.save(), long_secret) }
   expect trial.assign(" P01", "Hull") fails :alike_subject("P01")
   told = trial.assign("P02", "Hull")
   expect told.group == "B" and told.number == 4
-  if restarts { trial = Trial.restore(trial.save(), long_key) }
+  if restarts { trial = Trial.restore(trial.save(), long_secret) }
   expect trial.tell("P03") == "A5"
 }
 
@@ -110,14 +106,15 @@ test "a record with any alike ids goes on, and only new people get places" (
   on_record: List<Typed>,
   arrivals: List<Typed>,
 ) {
-  var numbered = new_trial(), placed = List<Typed>()
+  var numbered = usual_trial(), placed = List<Typed>()
   for typed in on_record {
     placed.push_unique(typed)
     _ = numbered.tell("{placed.size}")
   }
 
   renamed = numbered.traces().map(each => Trace { ..each, subject: placed[each.number - 1].id() })
-  var trial = Trial.restore(record.write(numbered.plan, renamed, [], Seed(key)), key)
+  var trial =
+    Trial.restore(record.write(numbered.plan, renamed, [], Seed(usual_secret)), usual_secret)
   for typed in on_record + arrivals {
     if placed.find(typed) is some(at) {
       expect trial.tell(typed.id()) == numbered.tell("{at + 1}")
@@ -128,7 +125,7 @@ test "a record with any alike ids goes on, and only new people get places" (
       expect trial.tell(typed.id()) == numbered.tell("{placed.size}")
     }
 
-    trial = Trial.restore(trial.save(), key)
+    trial = Trial.restore(trial.save(), usual_secret)
     expect trial.assignments().map(each => each.subject) == placed.map(each => each.id())
   }
 }

@@ -1,10 +1,8 @@
 import json
 import ../blocks { Amendment, Change, Trial }
-import ../helpers { plan_of }
+import ../helpers { plan_of, usual_secret, usual_trial }
 import ../record { Record }
 import ../seed { Seed }
-
-const key = "0123456789abcdef"
 
 // Its draws and its seal come from a separate program in Python. Every later version has to
 // restore it.
@@ -21,19 +19,20 @@ const saved = `{"plan":{"groups":[{"name":"A","weight":1},{"name":"B","weight":1
   + `"seal":"63d2bd6442796444886c6c526108ec3be2fb08fadd676a562f54c61babb36026"}`
 
 test "an amended trial's saved form doesn't change, and may be reformatted" {
-  var trial = Trial.new(plan_of([1, 1], [4], ["Leeds", "York"]), key)
+  var trial = usual_trial()
   _ = trial.amend(:close_category("York"), "audit")
   _ = trial.assign("P01", "Leeds")
   _ = trial.amend(:add_category("Hull"), "joined")
   _ = trial.amend(:set_block_sizes([6, 8]), "guessable")
   _ = trial.assign("P02", "Hull")
   _ = trial.amend(:reopen_category("York"), "cleared")
-  expect trial.save() == saved and Trial.restore(json.pretty(saved), key).save() == saved
+  expect trial.save() == saved and Trial.restore(json.pretty(saved), usual_secret).save() == saved
 }
 
 test "an empty list of amendments is the same as none" {
-  plain = Trial.new(plan_of([1, 1], [4]), key).save()
-  expect Trial.restore(plain.replace(`"seal"`, `"amendments":[],"seal"`), key).save() == plain
+  plain = Trial.new(plan_of([1, 1], [4]), usual_secret).save()
+  expect Trial.restore(plain.replace(`"seal"`, `"amendments":[],"seal"`), usual_secret).save()
+    == plain
 }
 
 test "a change to any one byte of an amended record is refused" {
@@ -41,7 +40,7 @@ test "a change to any one byte of an amended record is refused" {
   for at in 0..text.size {
     var damaged = copy text.bytes
     damaged[at] ^= 1
-    expect Trial.restore(damaged, key) fails :seal_mismatch | :unreadable(_)
+    expect Trial.restore(damaged, usual_secret) fails :seal_mismatch | :unreadable(_)
   }
 }
 
@@ -50,7 +49,7 @@ fn renumber(edit amendments: [Amendment]) {
 }
 
 fn resealed(altered: Record) -> Text {
-  record.write(altered.plan, altered.traces, altered.amendments, Seed(key))
+  record.write(altered.plan, altered.traces, altered.amendments, Seed(usual_secret))
 }
 
 test "the seal refuses an amendment that's altered, added, dropped or moved, where a replay can't" {
@@ -67,8 +66,8 @@ test "the seal refuses an amendment that's altered, added, dropped or moved, whe
   }
 
   renumber(edit amendments)
-  expect Trial.restore(json.encode(altered), key) fails :seal_mismatch
-  expect Trial.restore(resealed(altered), key).amendments == altered.amendments
+  expect Trial.restore(json.encode(altered), usual_secret) fails :seal_mismatch
+  expect Trial.restore(resealed(altered), usual_secret).amendments == altered.amendments
 }
 
 fn with_inserted(at: Int, take change: Change, after_subjects: Int) -> Text {
@@ -96,7 +95,7 @@ test "even the seed's holder can't seal an amendment that would have been refuse
     :rename_category("Leeds", "York"),
   ]
   for change in refused {
-    expect Trial.restore(with_inserted(1, change, 1), key) fails :impossible_amendment(2)
+    expect Trial.restore(with_inserted(1, change, 1), usual_secret) fails :impossible_amendment(2)
   }
 }
 
@@ -109,12 +108,18 @@ test "nor one with no reason, the wrong number or a point that's out of order" {
     else => last.after_subjects = each(Int.min_value(), -1, 0, 3, Int.max_value())
   }
 
-  expect Trial.restore(resealed(altered), key) fails :impossible_amendment(4)
+  expect Trial.restore(resealed(altered), usual_secret) fails :impossible_amendment(4)
 }
 
 test "nor a subject whose category was then closed" {
-  expect Trial.restore(with_inserted(1, :close_category("Leeds"), 0), key) fails :replay_differs(1)
-  expect Trial.restore(with_inserted(3, :close_category("Hull"), 1), key) fails :replay_differs(2)
+  expect Trial.restore(
+    with_inserted(1, :close_category("Leeds"), 0),
+    usual_secret,
+  ) fails :replay_differs(1)
+  expect Trial.restore(
+    with_inserted(3, :close_category("Hull"), 1),
+    usual_secret,
+  ) fails :replay_differs(2)
 }
 
 test "nor one who came before its category was added, or before its block's size was allowed" {
@@ -122,18 +127,18 @@ test "nor one who came before its category was added, or before its block's size
   late = altered.amendments.remove(each(1, 2))
   altered.amendments.push(Amendment { ..late, after_subjects: 2 })
   renumber(edit altered.amendments)
-  expect Trial.restore(resealed(altered), key) fails :replay_differs(2)
+  expect Trial.restore(resealed(altered), usual_secret) fails :replay_differs(2)
 }
 
 test "nor one under a name that its category had given up" {
   forged = with_inserted(1, :rename_category("Leeds", "Bath"), 0)
-  expect Trial.restore(forged, key) fails :replay_differs(1)
+  expect Trial.restore(forged, usual_secret) fails :replay_differs(1)
 }
 
 test "a record from before there were renames can have one" {
-  var trial = Trial.restore(saved, key), untouched = Trial.restore(saved, key)
+  var trial = Trial.restore(saved, usual_secret), untouched = Trial.restore(saved, usual_secret)
   _ = trial.amend(:rename_category("Hull", "Hull Royal"), "merged")
-  trial = Trial.restore(trial.save(), key)
+  trial = Trial.restore(trial.save(), usual_secret)
   for number in 3..30 {
     expect trial.assign("P{number}", "Hull Royal").group
       == untouched.assign("P{number}", "Hull").group
@@ -155,20 +160,21 @@ const renamed = `{"plan":{"groups":[{"name":"A","weight":1},{"name":"B","weight"
   + `"seal":"75d2c88c4729c93e7bd402170c06b698e8e8754873ef1edc97dbb645ddd826d9"}`
 
 test "a renamed trial's saved form doesn't change" {
-  var trial = Trial.new(plan_of([1, 1], [4], ["Leeds", "York"]), key)
+  var trial = usual_trial()
   _ = trial.assign("P01", "Leeds")
   _ = trial.amend(:rename_category("Leeds", "Leeds General"), "merged")
   _ = trial.assign("P02", "Leeds General")
   _ = trial.amend(:add_category("Leeds"), "joined")
   _ = trial.assign("P03", "Leeds")
-  expect trial.save() == renamed and Trial.restore(json.pretty(renamed), key).save() == renamed
+  expect trial.save() == renamed
+    and Trial.restore(json.pretty(renamed), usual_secret).save() == renamed
 }
 
 test "the seal covers where a rename's old name ends and its new one starts" {
-  var trial = Trial.new(plan_of([1, 1], [4], ["Leeds", "Leeds General"]), key)
+  var trial = Trial.new(plan_of([1, 1], [4], ["Leeds", "Leeds General"]), usual_secret)
   _ = trial.amend(:rename_category("Leeds", "General Infirmary"), "merged")
   var altered = json.decode<Record>(trial.save())
   altered.amendments[0].change = :rename_category("Leeds General", "Infirmary")
-  expect Trial.restore(json.encode(altered), key) fails :seal_mismatch
-  expect Trial.restore(resealed(altered), key).amendments == altered.amendments
+  expect Trial.restore(json.encode(altered), usual_secret) fails :seal_mismatch
+  expect Trial.restore(resealed(altered), usual_secret).amendments == altered.amendments
 }

@@ -4,19 +4,18 @@
 
 import sha256
 import ../blocks { LongSeed, PlanError, ShortSeed, Trial }
-import ../helpers { plan_of }
-import ./cases { Run, key }
-
-fn start(secret: [u8]) -> Trial { Trial.new(plan_of([1, 1], [4], ["Leeds", "York"]), secret) }
+import ../helpers { Run, plan_of, usual_secret, usual_trial }
 
 test "a new trial takes a secret of 64 bytes, and none that's longer" {
-  var trial = start(key.repeat(4))
+  var trial = usual_trial(usual_secret.repeat(4))
   expect ["P01", "P02", "P03"].map(id => trial.assign(id, "Leeds").group) == ["B", "A", "A"]
-  expect start(each(key.repeat(4) + "0", key.repeat(8))) fails LongSeed { limit: 64 }
+  expect usual_trial(each(usual_secret.repeat(4) + "0", usual_secret.repeat(8))) fails LongSeed {
+    limit: 64,
+  }
 }
 
 test "a long secret and a short one have their own errors, which give the limits" {
-  expect start(key[..15]) fails ShortSeed {}
+  expect usual_trial(usual_secret[..15]) fails ShortSeed {}
   expect "{ShortSeed {}}"
     == "a seed needs at least 16 bytes, and a new trial's needs at least 12 "
       + "once the zero bytes at its end are dropped"
@@ -27,7 +26,7 @@ test "a long secret and a short one have their own errors, which give the limits
 test "no trial starts with a secret that its SHA-256 stands in for" (fill: u8) {
   for size in 0..=200 {
     secret = List.filled_by(size, at => fill +% u8(at))
-    trial = start(secret) catch _ { continue }
+    trial = usual_trial(secret) catch _ { continue }
     expect Trial.restore(trial.save(), sha256.sha256(secret)) fails :seal_mismatch
   }
 }
@@ -35,10 +34,10 @@ test "no trial starts with a secret that its SHA-256 stands in for" (fill: u8) {
 fn padded(bytes: [u8], zeros: Size) -> List<u8> { concat([bytes, List.filled(zeros, u8(0))]) }
 
 test "zeros at its end don't get a short secret accepted" {
-  expect start(padded("", each(16, 64))) fails ShortSeed {}
-  expect start(padded("1234", 28)) fails ShortSeed {}
-  expect start(padded("0123456789a", 5)) fails ShortSeed {}
-  expect start("0123456789ab") fails ShortSeed {}
+  expect usual_trial(padded("", each(16, 64))) fails ShortSeed {}
+  expect usual_trial(padded("1234", 28)) fails ShortSeed {}
+  expect usual_trial(padded("0123456789a", 5)) fails ShortSeed {}
+  expect usual_trial("0123456789ab") fails ShortSeed {}
 }
 
 // This asks HMAC itself which secrets work alike.
@@ -52,9 +51,9 @@ test "a secret of 16 to 64 bytes is refused just if it works like one of under 1
       secret[at] = last
       code = sha256.hmac_bytes(secret, "place:1:Leeds")
       if code == sha256.hmac_bytes(secret[..11], "place:1:Leeds") {
-        expect start(secret) fails ShortSeed {}
+        expect usual_trial(secret) fails ShortSeed {}
       } else {
-        _ = start(secret)
+        _ = usual_trial(secret)
       }
     }
   }
@@ -63,12 +62,12 @@ test "a secret of 16 to 64 bytes is refused just if it works like one of under 1
 test "a secret may end in zeros after its twelfth byte, and other zeros count" {
   (secret, groups) =
     each((padded("0123456789ab", 4), "AABBAABB"), (concat([padded("", 15), "1"]), "ABABBBAA"))
-  var run = Run(start(secret), secret)
+  var run = Run(usual_trial(secret), secret)
   expect run.enroll(1, 8) == groups
 }
 
 test "an unsound plan and a long secret keep their errors when the secret is all zeros" {
-  expect start(padded("", 65)) fails LongSeed { limit: 64 }
+  expect usual_trial(padded("", 65)) fails LongSeed { limit: 64 }
   expect Trial.new(
     plan_of([1, 1], [3]),
     padded("", each(4, 16, 65)),

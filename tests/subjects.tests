@@ -1,12 +1,12 @@
 // The owner's examples of asking about a subject, whose id may be mistyped or used at two sites.
 
 import ../blocks { Assignment, Refusal, Trace, Trial }
+import ../helpers { Run, usual_secret, usual_trial }
 import ../record
 import ../seed { Seed }
-import ./cases { key, start }
 
 test "a subject's category shows that two sites used one id, whatever they're called" {
-  var run = start()
+  var run = Run(usual_trial())
   original = Assignment { number: 1, subject: "001", category: "Leeds", group: "B" }
   for site in ["Leeds", "York"] {
     expect run.trial.assign("001", site) == original
@@ -31,7 +31,7 @@ test "a subject's category shows that two sites used one id, whatever they're ca
 }
 
 test "only an id that's on record is told whether it has withdrawn" {
-  var run = start()
+  var run = Run(usual_trial())
   expect run.enroll(1, 2) == "BA"
   run.trial.withdraw("P01")
   run.end_step()
@@ -47,10 +47,11 @@ test "only an id that's on record is told whether it has withdrawn" {
 
 test "each of an old record's alike ids withdraws by itself" {
   alike = ["P01", "P01 ", "p01"]
-  var run = start()
+  var run = Run(usual_trial())
   expect run.enroll(1, 3) == "BAB"
   traces = run.trial.traces().map(each => Trace { ..each, subject: alike[each.number - 1] })
-  run.trial = Trial.restore(record.write(run.trial.plan, traces, [], Seed(key)), key)
+  run.trial =
+    Trial.restore(record.write(run.trial.plan, traces, [], Seed(usual_secret)), usual_secret)
 
   run.trial.withdraw("p01")
   run.end_step()
