@@ -1,33 +1,26 @@
-import ./helpers { plan_of, secret }
+import ./helpers { enroll, plan_of, secret }
 
 fn two_sites(seed_number: Int = 0) -> Trial {
   Trial(plan_of([2, 1], [3, 6], ["north", "south"]), secret(seed_number))
 }
 
-// Assigns subjects named for their category, and returns their groups, as in "ABA".
-fn Trial.enroll(edit self, category: Str, numbers: Int, from: Int = 0) -> Text {
-  var groups = ""
-  for number in from..from + numbers { groups.add(@assign("{category} {number}", category).group) }
-  groups
-}
-
 // These were worked out by a separate program in Python. If they change, saved trials break.
 test "a seed always gives the same groups" {
   var trial = two_sites()
-  expect trial.enroll("north", 30) == "BAABAABBAAAAABAABAABBAAAAABAAB"
-  expect trial.enroll("south", 30) == "AABAAAABBAAABBAAABBAAABAAABBAA"
+  expect enroll(edit trial, 1, 30, "north") == "BAABAABBAAAAABAABAABBAAAAABAAB"
+  expect enroll(edit trial, 31, 60, "south") == "AABAAAABBAAABBAAABBAAABAAABBAA"
 }
 
 test "another seed gives other groups" {
   var first = two_sites(1), second = two_sites(2)
-  expect first.enroll("north", 30) != second.enroll("north", 30)
+  expect enroll(edit first, 1, 30, "north") != enroll(edit second, 1, 30, "north")
 }
 
 test "a category's groups don't depend on who arrives in another" (seed_number: Int) {
   var quiet = two_sites(seed_number), busy = two_sites(seed_number)
   for number in 0..12 {
-    _ = busy.enroll("south", 2, from: 2 * number)
-    expect busy.enroll("north", 1, from: number) == quiet.enroll("north", 1, from: number)
+    _ = enroll(edit busy, 100 + 2 * number, 101 + 2 * number, "south")
+    expect enroll(edit busy, number, number, "north") == enroll(edit quiet, number, number, "north")
   }
 }
 
@@ -38,8 +31,8 @@ test "asking again gives the original assignment, and uses no place" {
   expect trial.find("ann") == original and trial.assignments() == [original]
 
   _ = asked_once.assign("ann", "north")
-  expect trial.enroll("north", 20) == asked_once.enroll("north", 20)
-  expect trial.enroll("south", 20) == asked_once.enroll("south", 20)
+  expect enroll(edit trial, 1, 20, "north") == enroll(edit asked_once, 1, 20, "north")
+  expect enroll(edit trial, 21, 40, "south") == enroll(edit asked_once, 21, 40, "south")
 }
 
 test "assignments are listed in order of arrival" {
@@ -67,12 +60,15 @@ test "a trial needs a sound plan and a long enough seed" {
 test "a withdrawal changes no group, now or later" (seed_number: Int, leaves: List<Bool>) {
   var trial = two_sites(seed_number), nobody_left = two_sites(seed_number)
   for number, does_leave in leaves {
-    expect trial.enroll("north", 1, from: number) == nobody_left.enroll("north", 1, from: number)
-    if does_leave { trial.withdraw("north {number}") }
+    expect enroll(edit trial, number, number, "north")
+      == enroll(edit nobody_left, number, number, "north")
+    if does_leave { trial.withdraw("P{number.zero_pad(2)}") }
   }
 
   expect trial.assignments() == nobody_left.assignments()
-  for number, did_leave in leaves { expect trial.has_withdrawn("north {number}") == did_leave }
+  for number, did_leave in leaves {
+    expect trial.has_withdrawn("P{number.zero_pad(2)}") == did_leave
+  }
 }
 
 test "a subject can't get a new draw by withdrawing and coming back" {
@@ -92,8 +88,8 @@ test "only an assigned subject can withdraw" {
 
 test "a withdrawal shows in the remaining balance alone" {
   var trial = two_sites()
-  expect trial.enroll("north", 1) == "B"
-  for _ in 0..each(1, 2) { trial.withdraw("north 0") }
+  expect enroll(edit trial, 1, 1, "north") == "B"
+  for _ in 0..each(1, 2) { trial.withdraw("P01") }
   expect trial.balance("north") == Balance {
     tallies: [
       Tally { group: "A", assigned: 0, remaining: 0 },
@@ -111,7 +107,7 @@ test "the overall bound is reached when every category leans the same way" {
   var imbalances = Set<Text>()
   for seed_number in 0..100 {
     var trial = Trial(plan_of([1, 1], [2], ["x", "y", "z"]), secret(seed_number))
-    for category in ["x", "y", "z"] { _ = trial.enroll(category, 1) }
+    for at, category in ["x", "y", "z"] { _ = enroll(edit trial, at, at, category) }
     expect trial.overall_balance().worst_possible == 3
     imbalances.add("{trial.overall_balance().imbalance}")
   }
@@ -121,9 +117,9 @@ test "the overall bound is reached when every category leans the same way" {
 
 test "each category is watched by itself, and withdrawals hide nothing" {
   var trial = Trial(plan_of([1, 1], [2], ["north", "south"]), secret(each(0..4)))
-  _ = trial.enroll("north", 1)
-  _ = trial.enroll("south", 4)
-  trial.withdraw("south 0")
+  _ = enroll(edit trial, 1, 1, "north")
+  _ = enroll(edit trial, 2, 5, "south")
+  trial.withdraw("P02")
   expect trial.guessability("north").rate() == 0.5 and trial.guessability("south").rate() == 0.75
   expect trial.overall_guessability()
     == Guessability { assignments: 5, guessed: 3.5, certain: 2, blind_rate: 0.5 }
@@ -132,8 +128,8 @@ test "each category is watched by itself, and withdrawals hide nothing" {
 
 test "a trace gives the block and the position in it" {
   var trial = Trial(plan_of([1, 1], [4], ["north", "south"]), secret())
-  _ = trial.enroll("south", 2)
-  _ = trial.enroll("north", 6)
+  _ = enroll(edit trial, 1, 2, "south")
+  _ = enroll(edit trial, 3, 8, "north")
   group = trial.assign("ann", "north").group
   trial.withdraw("ann")
   expect trial.trace_of("ann") == Trace {
@@ -156,7 +152,7 @@ test "the traces show the exact ratio in every finished block" (
 ) {
   var trial = two_sites(seed_number)
   for number, is_north in in_north {
-    _ = trial.enroll(if is_north { "north" } else { "south" }, 3, from: 3 * number)
+    _ = enroll(edit trial, 3 * number, 3 * number + 2, if is_north { "north" } else { "south" })
   }
 
   traces = trial.traces()

@@ -1,17 +1,9 @@
 import ./fraction { Fraction }
-import ./helpers { plan_of, secret }
+import ./helpers { first_places, plan_of, secret }
 import ./imbalance { imbalance }
 
-fn deal_many(weights: [Int], sizes: [Int], count: Int, seed_number: Int = 0) -> List<Place> {
-  seed = Seed(secret(seed_number))
-  design = Design(plan_of(weights, sizes))
-  var dealer = Dealer(design.ratio, Stream { first_name: "all" })
-  for _ in 0..count { _ = dealer.deal(design, seed) }
-  dealer.places
-}
-
 test "every finished block of a 3:2:1 plan has that ratio" (seed_number: Int) {
-  places = deal_many([3, 2, 1], [6, 12, 18], 60, seed_number)
+  places = first_places(Design(plan_of([3, 2, 1], [6, 12, 18])), 60, seed_number)
   var start = 0
   while start < places.size and start + places[start].block_size <= places.size {
     size = places[start].block_size
@@ -26,7 +18,7 @@ test "every finished block of a 3:2:1 plan has that ratio" (seed_number: Int) {
 // Each count is expected to be 500, with a standard deviation of about 20.
 test "every order of a block is about equally likely" {
   var orders = Map<List<Int>, Int>()
-  for block in deal_many([1, 1], [4], 12_000).chunks(4) {
+  for block in first_places(Design(plan_of([1, 1], [4])), 12_000).chunks(4) {
     orders.increment(block.map(place => place.group))
   }
 
@@ -35,7 +27,7 @@ test "every order of a block is about equally likely" {
 
 test "every block size is about equally likely" {
   var sizes = Map<Int, Int>()
-  for place in deal_many([1, 1], [2, 4, 6], 6000) {
+  for place in first_places(Design(plan_of([1, 1], [2, 4, 6])), 6000) {
     if place.position == 1 { sizes.increment(place.block_size) }
   }
 
@@ -44,9 +36,10 @@ test "every block size is about equally likely" {
 
 test "the largest block costs no more than a small one" {
   most = Int.max_value()
-  places = deal_many([1, 1], [2, most - 1], 20, each(0..8))
+  places = first_places(Design(plan_of([1, 1], [2, most - 1])), 20, each(0..8))
   expect places[19].block_size == most - 1
-  expect deal_many([most - 1, 1], [most], 3).map(place => place.group) == [0, 0, 0]
+  expect first_places(Design(plan_of([most - 1, 1], [most])), 3).map(place => place.group)
+    == [0, 0, 0]
 }
 
 test "the stated bound is the worst imbalance that really occurs" {

@@ -1,9 +1,10 @@
 // The helpers that several test files share.
 
-import ./blocks { Change, Trial }
-import ./design { Group, Plan }
+import ./blocks { Change, Trace, Trial }
+import ./dealer { Dealer, Place }
+import ./design { Design, Group, Plan }
 import ./record
-import ./seed { Seed }
+import ./seed { Seed, Stream }
 
 // A plan whose groups are named A, B, C and so on.
 pub fn plan_of(weights: [Int], block_sizes: [Int], categories: [Str] = ["all"]) -> Plan {
@@ -19,6 +20,14 @@ pub fn plan_of(weights: [Int], block_sizes: [Int], categories: [Str] = ["all"]) 
 
 // A different seed for each number.
 pub fn secret(number: Int = 0) -> List<u8> { concat(["a seed for tests, number {number}"]) }
+
+// The first places that one category is dealt.
+pub fn first_places(design: Design, count: Int, seed_number: Int = 0) -> List<Place> {
+  seed = Seed(secret(seed_number))
+  var dealer = Dealer(design.ratio, Stream { first_name: "all" })
+  for _ in 0..count { _ = dealer.deal(design, seed) }
+  dealer.places
+}
 
 // A trial with no subjects. If a new trial can't have its secret, it's a restored one.
 pub fn empty_trial(plan: Plan, key: [u8]) -> Trial {
@@ -37,6 +46,25 @@ pub fn usual_trial(
   Trial.new(plan_of(weights, sizes, ["Leeds", "York"]), secret)
 }
 
+// Assigns the subjects with these numbers, such as P01 to P03, and returns their groups, as in
+// "BAB".
+pub fn enroll(edit trial: Trial, first: Int, last: Int, category: Str = "Leeds") -> Text {
+  var groups = ""
+  for number in first..=last {
+    groups.add(trial.assign("P{number.zero_pad(2)}", category).group)
+  }
+
+  groups
+}
+
+// The trial that an earlier version would have had if these had been its subjects' ids. They may be
+// alike, which `assign` would now refuse. It must have the usual secret.
+pub fn with_ids(trial: Trial, ids: [Text]) -> Trial {
+  traces = trial.traces().map(each => Trace { ..each, subject: ids[each.number - 1] })
+  forged = record.write(trial.starting_plan, traces, trial.amendments, Seed(usual_secret))
+  Trial.restore(forged, usual_secret)
+}
+
 // A test that has a Run runs twice, and the second time its trial is saved and restored after every
 // step.
 pub type Run { pub trial: Trial, secret: List<u8>, restarts: Bool }
@@ -49,11 +77,11 @@ pub fn Run.end_step(edit self) {
   if @restarts { @trial = Trial.restore(@trial.save(), @secret) }
 }
 
-// Assigns the subjects with these numbers, such as P01 to P03, and returns their groups.
+// Enrolls each subject in a step of its own.
 pub fn Run.enroll(edit self, first: Int, last: Int, category: Str = "Leeds") -> Text {
   var groups = ""
   for number in first..=last {
-    groups.add(@trial.assign("P{number.zero_pad(2)}", category).group)
+    groups.add(enroll(edit @trial, number, number, category))
     @end_step()
   }
 

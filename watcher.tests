@@ -1,15 +1,8 @@
 import ./dealer { Dealer }
-import ./helpers { plan_of, secret }
+import ./helpers { first_places, plan_of, secret }
 import ./seed { Seed, Stream }
 
 fn is_close(a: F64, b: F64) -> Bool { (a - b).abs() < 1e-9 }
-
-fn dealt(design: Design, count: Int, seed_number: Int) -> List<Int> {
-  seed = Seed(secret(seed_number))
-  var dealer = Dealer(design.ratio, Stream { first_name: "all" })
-  for _ in 0..count { _ = dealer.deal(design, seed) }
-  dealer.places.map(place => place.group)
-}
 
 // Scores histories in which the sizes never changed.
 fn score_groups(design: Design, histories: [List<Int>]) -> Guessability {
@@ -65,8 +58,8 @@ test "rounding doesn't break a tie" { expect credit([0.1 + 0.2, 0.3, 0.2, 0.2], 
 
 test "the largest blocks don't overflow" {
   design = Design(plan_of([1, 1], [2, Int.max_value() - 1]))
-  expect score_groups(design, [dealt(design, 40, each(0..4))]).rate() is some(rate)
-    and 0.0 < rate < 1.0
+  history = first_places(design, 40, each(0..4)).map(place => place.group)
+  expect score_groups(design, [history]).rate() is some(rate) and 0.0 < rate < 1.0
 }
 
 // The slow model: the probability that dealing starts with these groups, summed over every way of
@@ -95,7 +88,7 @@ test "the watcher agrees with one who tries every way of cutting the history int
   (weights, sizes): (List<Int>, List<Int>) =
     each(([1, 1], [2, 4, 6]), ([2, 1], [3, 9]), ([1, 1], [4, 6]), ([3, 1, 2], [12, 6]))
   design = Design(plan_of(weights, sizes))
-  history = dealt(design, 18, each(0..10))
+  history = first_places(design, 18, each(0..10)).map(place => place.group)
   allowed = List.filled(18, sizes)
   var watcher = Watcher(design.ratio, design.block_sizes()), guessed = 0.0, certain = 0
   for at, actual in history {
@@ -146,7 +139,7 @@ test "so does a watcher of sizes that keep changing" {
 test "groups come up as often as the watcher expects" {
   design = Design(plan_of([2, 1], [3, 6, 9]))
   var watcher = Watcher(design.ratio, design.block_sizes()), cases = [0; 3], surplus = [0.0; 3]
-  for group in dealt(design, 20_000, 0) {
+  for group in first_places(design, 20_000).map(place => place.group) {
     chances = watcher.chances()
     band = if chances[0] < 0.6 { 0 } else if chances[0] < 0.75 { 1 } else { 2 }
     cases[band] += 1

@@ -1,9 +1,7 @@
 // An id that's typed again with other capitals, or pasted with a space, mustn't get a second group.
 
-import ../blocks { Refusal, Trace, Trial }
-import ../helpers { usual_secret, usual_trial }
-import ../record
-import ../seed { Seed }
+import ../blocks { Refusal, Trial }
+import ../helpers { usual_secret, usual_trial, with_ids }
 
 // Assigns a subject in Leeds, and returns its group and its number, as in "B1".
 fn Trial.tell(edit self, subject: Str) -> Text {
@@ -112,9 +110,7 @@ test "a record with any alike ids goes on, and only new people get places" (
     _ = numbered.tell("{placed.size}")
   }
 
-  renamed = numbered.traces().map(each => Trace { ..each, subject: placed[each.number - 1].id() })
-  var trial =
-    Trial.restore(record.write(numbered.plan, renamed, [], Seed(usual_secret)), usual_secret)
+  var trial = with_ids(numbered, placed.map(each => each.id()))
   for typed in on_record + arrivals {
     if placed.find(typed) is some(at) {
       expect trial.tell(typed.id()) == numbered.tell("{at + 1}")

@@ -1,9 +1,7 @@
 // The owner's examples of asking about a subject, whose id may be mistyped or used at two sites.
 
-import ../blocks { Assignment, Refusal, Trace, Trial }
-import ../helpers { Run, usual_secret, usual_trial }
-import ../record
-import ../seed { Seed }
+import ../blocks { Assignment, Refusal }
+import ../helpers { Run, usual_trial, with_ids }
 
 test "a subject's category shows that two sites used one id, whatever they're called" {
   var run = Run(usual_trial())
@@ -46,12 +44,10 @@ test "only an id that's on record is told whether it has withdrawn" {
 }
 
 test "each of an old record's alike ids withdraws by itself" {
-  alike = ["P01", "P01 ", "p01"]
+  alike: List<Text> = ["P01", "P01 ", "p01"]
   var run = Run(usual_trial())
   expect run.enroll(1, 3) == "BAB"
-  traces = run.trial.traces().map(each => Trace { ..each, subject: alike[each.number - 1] })
-  run.trial =
-    Trial.restore(record.write(run.trial.plan, traces, [], Seed(usual_secret)), usual_secret)
+  run.trial = with_ids(run.trial, alike)
 
   run.trial.withdraw("p01")
   run.end_step()
