@@ -1,9 +1,7 @@
 // The owner's examples of amending a trial, and what an amendment is refused for.
 
-import json
-import ../blocks { Amendment, Assignment, Change, Fraction, Refusal, Trial }
-import ../helpers { Run, plan_of, usual_secret, usual_trial }
-import ../record { Record }
+import ../blocks { Amendment, Assignment, Change, Fraction, Refusal }
+import ../helpers { Run, plan_of, usual_trial }
 
 // The block of each subject so far, and that block's size.
 fn Run.blocks(self) -> List<(Int, Int)> {
@@ -31,7 +29,7 @@ test "a category that's added starts its own blocks" {
 }
 
 // Leeds is closed after three subjects, and reopened after four.
-fn suspend_leeds() -> Run {
+pub fn suspend_leeds() -> Run {
   var run = Run(usual_trial())
   expect run.enroll(1, 3) == "BAB"
   run.amend(:close_category("Leeds"))
@@ -120,17 +118,6 @@ test "the largest size can be allowed, and taken back" {
   expect run.trial.overall_balance().worst_possible == i128(most / 2) * 3
 }
 
-test "a record is refused if a reason is altered, or a closing is hidden or shortened" {
-  var altered = json.decode<Record>(suspend_leeds().trial.save())
-  match each(0..3) {
-    0 => altered.amendments[0].reason = "protocol 3"
-    1 => altered.amendments.clear()
-    else => altered.amendments[1].after_subjects = 3
-  }
-
-  expect Trial.restore(json.encode(altered), usual_secret) fails :seal_mismatch
-}
-
 test "an unknown category is neither open nor closed" {
   expect Run(usual_trial()).trial.is_open("Hull") fails :unknown_category("Hull")
 }
@@ -172,7 +159,7 @@ test "a refused amendment says why, and changes nothing" {
 }
 
 // Leeds becomes Leeds General after three subjects, and then has five more.
-fn rename_leeds() -> Run {
+pub fn rename_leeds() -> Run {
   var run = Run(usual_trial())
   expect run.enroll(1, 3) == "BAB"
   run.amend(:rename_category("Leeds", "Leeds General"))
@@ -264,18 +251,6 @@ test "a refused rename gives its first fault, and changes nothing" {
   }
 
   expect run.trial.save() == saved and run.trial.plan == run.trial.starting_plan
-}
-
-test "a record is refused if a rename is hidden, moved or given another name" {
-  saved = rename_leeds().trial.save()
-  var altered = json.decode<Record>(saved)
-  match each(0..3) {
-    0 => altered.amendments.clear()
-    1 => altered.amendments[0].after_subjects = 2
-    else => altered = json.decode<Record>(saved.replace("Leeds General", "Leeds Royal"))
-  }
-
-  expect Trial.restore(json.encode(altered), usual_secret) fails :seal_mismatch
 }
 
 test "a category that's added under a freed name takes over nothing, not even the draws" {
