@@ -1,23 +1,14 @@
-import ./helpers { enroll, plan_of, secret }
-
-fn two_sites(seed_number: Int = 0) -> Trial {
-  Trial(plan_of([2, 1], [3, 6], ["north", "south"]), secret(seed_number))
-}
+import ./helpers { enroll, numbered_secret, plan_of, two_sites }
 
 // These were worked out by a separate program in Python. If they change, saved trials break.
-test "a seed always gives the same groups" {
+test "a secret always gives the same groups" {
   var trial = two_sites()
   expect enroll(edit trial, 1, 30, "north") == "BAABAABBAAAAABAABAABBAAAAABAAB"
   expect enroll(edit trial, 31, 60, "south") == "AABAAAABBAAABBAAABBAAABAAABBAA"
 }
 
-test "another seed gives other groups" {
-  var first = two_sites(1), second = two_sites(2)
-  expect enroll(edit first, 1, 30, "north") != enroll(edit second, 1, 30, "north")
-}
-
-test "a category's groups don't depend on who arrives in another" (seed_number: Int) {
-  var quiet = two_sites(seed_number), busy = two_sites(seed_number)
+test "a category's groups don't depend on who arrives in another" (secret_number: Int) {
+  var quiet = two_sites(secret_number), busy = two_sites(secret_number)
   for number in 0..12 {
     _ = enroll(edit busy, 100 + 2 * number, 101 + 2 * number, "south")
     expect enroll(edit busy, number, number, "north") == enroll(edit quiet, number, number, "north")
@@ -52,13 +43,8 @@ test "a refused arrival leaves no trace" {
   expect trial.find("ann") is none and trial.assignments().is_empty()
 }
 
-test "a trial needs a sound plan and a long enough seed" {
-  expect Trial(plan_of([2, 1], [4]), secret()) fails PlanError.block_size_misfits_ratio(4)
-  expect Trial(plan_of([2, 1], [3]), "1234") fails ShortSeed {}
-}
-
-test "a withdrawal changes no group, now or later" (seed_number: Int, leaves: List<Bool>) {
-  var trial = two_sites(seed_number), nobody_left = two_sites(seed_number)
+test "a withdrawal changes no group, now or later" (secret_number: Int, leaves: List<Bool>) {
+  var trial = two_sites(secret_number), nobody_left = two_sites(secret_number)
   for number, does_leave in leaves {
     expect enroll(edit trial, number, number, "north")
       == enroll(edit nobody_left, number, number, "north")
@@ -105,8 +91,8 @@ test "a withdrawal shows in the remaining balance alone" {
 
 test "the overall bound is reached when every category leans the same way" {
   var imbalances = Set<Text>()
-  for seed_number in 0..100 {
-    var trial = Trial(plan_of([1, 1], [2], ["x", "y", "z"]), secret(seed_number))
+  for secret_number in 0..100 {
+    var trial = Trial(plan_of([1, 1], [2], ["x", "y", "z"]), numbered_secret(secret_number))
     for at, category in ["x", "y", "z"] { _ = enroll(edit trial, at, at, category) }
     expect trial.overall_balance().worst_possible == 3
     imbalances.add("{trial.overall_balance().imbalance}")
@@ -116,7 +102,7 @@ test "the overall bound is reached when every category leans the same way" {
 }
 
 test "each category is watched by itself, and withdrawals hide nothing" {
-  var trial = Trial(plan_of([1, 1], [2], ["north", "south"]), secret(each(0..4)))
+  var trial = Trial(plan_of([1, 1], [2], ["north", "south"]), numbered_secret(each(0..4)))
   _ = enroll(edit trial, 1, 1, "north")
   _ = enroll(edit trial, 2, 5, "south")
   trial.withdraw("P02")
@@ -127,7 +113,7 @@ test "each category is watched by itself, and withdrawals hide nothing" {
 }
 
 test "a trace gives the block and the position in it" {
-  var trial = Trial(plan_of([1, 1], [4], ["north", "south"]), secret())
+  var trial = Trial(plan_of([1, 1], [4], ["north", "south"]), numbered_secret())
   _ = enroll(edit trial, 1, 2, "south")
   _ = enroll(edit trial, 3, 8, "north")
   group = trial.assign("ann", "north").group
@@ -147,10 +133,10 @@ test "a trace gives the block and the position in it" {
 }
 
 test "the traces show the exact ratio in every finished block" (
-  seed_number: Int,
+  secret_number: Int,
   in_north: List<Bool>,
 ) {
-  var trial = two_sites(seed_number)
+  var trial = two_sites(secret_number)
   for number, is_north in in_north {
     _ = enroll(edit trial, 3 * number, 3 * number + 2, if is_north { "north" } else { "south" })
   }

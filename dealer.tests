@@ -1,9 +1,9 @@
 import ./fraction { Fraction }
-import ./helpers { first_places, plan_of, secret }
+import ./helpers { first_places, numbered_secret, plan_of }
 import ./imbalance { imbalance }
 
-test "every finished block of a 3:2:1 plan has that ratio" (seed_number: Int) {
-  places = first_places(Design(plan_of([3, 2, 1], [6, 12, 18])), 60, seed_number)
+test "every finished block of a 3:2:1 plan has that ratio" (secret_number: Int) {
+  places = first_places(Design(plan_of([3, 2, 1], [6, 12, 18])), 60, secret_number)
   var start = 0
   while start < places.size and start + places[start].block_size <= places.size {
     size = places[start].block_size
@@ -44,7 +44,7 @@ test "the largest block costs no more than a small one" {
 
 test "the stated bound is the worst imbalance that really occurs" {
   (weights, sizes, bound) = each(([1, 1], [2, 6], 3), ([2, 1], [6, 3], 2), ([4, 6], [5, 10], 2))
-  seed = Seed(secret())
+  seed = Seed(numbered_secret())
   design = Design(plan_of(weights, sizes))
   var dealer = Dealer(design.ratio, Stream { first_name: "all" }), is_reached = false
   expect design.most_rounds == bound
@@ -59,7 +59,7 @@ test "the stated bound is the worst imbalance that really occurs" {
 }
 
 test "a block that has begun keeps its size, and the next takes the sizes then in force" {
-  seed = Seed(secret())
+  seed = Seed(numbered_secret())
   changed_at = each(1..=4)
   var design = Design(plan_of([1, 1], [4]))
   var dealer = Dealer(design.ratio, Stream { first_name: "all" })

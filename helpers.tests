@@ -18,21 +18,23 @@ pub fn plan_of(weights: [Int], block_sizes: [Int], categories: [Str] = ["all"]) 
   }
 }
 
-// A different seed for each number.
-pub fn secret(number: Int = 0) -> List<u8> { concat(["a seed for tests, number {number}"]) }
+// A different secret for each number.
+pub fn numbered_secret(number: Int = 0) -> List<u8> {
+  concat(["a seed for tests, number {number}"])
+}
 
 // The first places that one category is dealt.
-pub fn first_places(design: Design, count: Int, seed_number: Int = 0) -> List<Place> {
-  seed = Seed(secret(seed_number))
+pub fn first_places(design: Design, count: Int, secret_number: Int = 0) -> List<Place> {
+  seed = Seed(numbered_secret(secret_number))
   var dealer = Dealer(design.ratio, Stream { first_name: "all" })
   for _ in 0..count { _ = dealer.deal(design, seed) }
   dealer.places
 }
 
 // A trial with no subjects. If a new trial can't have its secret, it's a restored one.
-pub fn empty_trial(plan: Plan, key: [u8]) -> Trial {
-  if key.size <= 64 and key[11..].any(byte => byte != 0) { return Trial.new(plan, key) }
-  Trial.restore(record.write(plan, [], [], Seed(key)), key)
+pub fn empty_trial(plan: Plan, secret: [u8]) -> Trial {
+  if secret.size <= 64 and secret[11..].any(byte => byte != 0) { return Trial.new(plan, secret) }
+  Trial.restore(record.write(plan, [], [], Seed(secret)), secret)
 }
 
 pub const usual_secret = "0123456789abcdef"
@@ -44,6 +46,11 @@ pub fn usual_trial(
   sizes: [Int] = [4],
 ) -> Trial {
   Trial.new(plan_of(weights, sizes, ["Leeds", "York"]), secret)
+}
+
+// A trial whose ratio is uneven and whose blocks vary in size.
+pub fn two_sites(secret_number: Int = 0) -> Trial {
+  Trial.new(plan_of([2, 1], [3, 6], ["north", "south"]), numbered_secret(secret_number))
 }
 
 // Assigns the subjects with these numbers, such as P01 to P03, and returns their groups, as in

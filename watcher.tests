@@ -1,5 +1,5 @@
 import ./dealer { Dealer }
-import ./helpers { first_places, plan_of, secret }
+import ./helpers { first_places, numbered_secret, plan_of }
 import ./seed { Seed, Stream }
 
 fn is_close(a: F64, b: F64) -> Bool { (a - b).abs() < 1e-9 }
@@ -112,7 +112,7 @@ test "the watcher agrees with one who tries every way of cutting the history int
 
 test "so does a watcher of sizes that keep changing" {
   lists: List<List<Int>> = [[3, 9], [6], [12, 3, 6], [3]]
-  seed = Seed(secret(each(0..10)))
+  seed = Seed(numbered_secret(each(0..10)))
   places_per_list = each(1, 2, 3, 5)
   var design = Design(plan_of([2, 1], [15]))
   var dealer = Dealer(design.ratio, Stream { first_name: "all" })

@@ -3,11 +3,11 @@
 
 import sha256
 import ../blocks { Assignment, Change, Plan, Trace }
-import ../helpers { empty_trial, plan_of, secret }
+import ../helpers { empty_trial, numbered_secret, plan_of }
 
-fn draw(key: [u8], kind: Str, number: Int, category: Str, limit: Int) -> Int {
+fn draw(secret: [u8], kind: Str, number: Int, category: Str, limit: Int) -> Int {
   var remainder = 0
-  for byte in sha256.hmac_bytes(key, "{kind}:{number}:{category}") {
+  for byte in sha256.hmac_bytes(secret, "{kind}:{number}:{category}") {
     remainder = (remainder * 256 + byte) % limit
   }
 
@@ -24,12 +24,12 @@ type Urn {
   slips: List<Text> = [],
 }
 
-fn Urn.pick(edit self, plan: Plan, key: [u8]) -> Text {
+fn Urn.pick(edit self, plan: Plan, secret: [u8]) -> Text {
   suffix = if @namesakes == 0 { "" } else { "+{@namesakes}" }
   if @slips.is_empty() {
     @block += 1
     @block_size =
-      plan.block_sizes[draw(key, "size{suffix}", @block, @first_name, plan.block_sizes.size)]
+      plan.block_sizes[draw(secret, "size{suffix}", @block, @first_name, plan.block_sizes.size)]
     total = plan.groups.sum(group => group.weight)
     for group in plan.groups {
       @slips.grow_by(@block_size * group.weight / total, group.name)
@@ -37,14 +37,14 @@ fn Urn.pick(edit self, plan: Plan, key: [u8]) -> Text {
   }
 
   @places += 1
-  @slips.remove(draw(key, "place{suffix}", @places, @first_name, @slips.size))
+  @slips.remove(draw(secret, "place{suffix}", @places, @first_name, @slips.size))
 }
 
 // Enrolls this many subjects, of whom half go to the first open category and every seventh
 // withdraws. Each change is made after its number of subjects.
-fn audit(start: Plan, key: [u8], subjects: Int, changes: [(Int, Change)] = []) {
+fn audit(start: Plan, secret: [u8], subjects: Int, changes: [(Int, Change)] = []) {
   var plan = copy start, open = copy start.categories
-  var trial = empty_trial(start, key)
+  var trial = empty_trial(start, secret)
   var urns = Map.of(start.categories, name => (name, Urn { first_name: name }))
   var told = List<Assignment>(), traces = List<Trace>()
   for number in 1..=subjects {
@@ -71,7 +71,7 @@ fn audit(start: Plan, key: [u8], subjects: Int, changes: [(Int, Change)] = []) {
     subject = "subject {number}"
     category = open[if number % 2 == 0 { 0 } else { number / 2 % open.size }]
     edit urn = urns[category]
-    group = urn.pick(plan, key)
+    group = urn.pick(plan, secret)
     told.push(Assignment { number, subject, category, group })
     traces.push(Trace {
       number,
@@ -95,7 +95,11 @@ fn audit(start: Plan, key: [u8], subjects: Int, changes: [(Int, Change)] = []) {
 test "a long trial can be worked out again from its plan and its secret" {
   (weights, sizes): (List<Int>, List<Int>) =
     each(([1, 1], [2]), ([2, 2, 4], [8, 4, 12]), ([3, 1, 2, 1, 1], [8, 400, 16, 24, 32]))
-  audit(plan_of(weights, sizes, ["north", "North", "Zürich: over 65", "4:north"]), secret(), 3000)
+  audit(
+    plan_of(weights, sizes, ["north", "North", "Zürich: over 65", "4:north"]),
+    numbered_secret(),
+    3000,
+  )
 }
 
 test "so can a trial with any secret" (start: [u8; 16], rest: List<u8>) {
@@ -120,7 +124,7 @@ test "so can a long trial that keeps being amended" {
     }
   }
 
-  audit(plan_of([4, 2], [6], ["north", "south"]), secret(each(0..3)), 2100, changes)
+  audit(plan_of([4, 2], [6], ["north", "south"]), numbered_secret(each(0..3)), 2100, changes)
 }
 
 // In each round two categories trade names, and a third gives its name up to a new one.
@@ -136,5 +140,10 @@ test "so can a long trial whose categories keep being renamed" {
     changes.push((83 * round + 40, :add_category("east")))
   }
 
-  audit(plan_of([4, 2], [6, 3, 9], ["north", "south", "east"]), secret(each(0..3)), 1100, changes)
+  audit(
+    plan_of([4, 2], [6, 3, 9], ["north", "south", "east"]),
+    numbered_secret(each(0..3)),
+    1100,
+    changes,
+  )
 }

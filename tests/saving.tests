@@ -1,9 +1,8 @@
 // The saved text, and trials that go on after a restore. tampering.tests alters these same records.
 
 import json
-import sha256
 import ../blocks { Trial }
-import ../helpers { empty_trial, plan_of, secret, usual_secret, usual_trial }
+import ../helpers { numbered_secret, plan_of, usual_secret, usual_trial }
 
 // Written by a separate program in Python. Every later version has to restore it.
 pub const unamended = `{"plan":{"groups":[{"name":"A","weight":2},{"name":"B","weight":1}],`
@@ -15,7 +14,7 @@ pub const unamended = `{"plan":{"groups":[{"name":"A","weight":2},{"name":"B","w
   + `"seal":"aea475930ed3ab2260db76aa8e433a4e1ee9abc4537b853cd4fa8a954011e874"}`
 
 pub fn ann_and_bob() -> Trial {
-  var trial = Trial.new(plan_of([2, 1], [3, 6], ["north"]), secret())
+  var trial = Trial.new(plan_of([2, 1], [3, 6], ["north"]), numbered_secret())
   for subject in ["ann", "bob"] { _ = trial.assign(subject, "north") }
   trial.withdraw("ann")
   trial
@@ -23,19 +22,19 @@ pub fn ann_and_bob() -> Trial {
 
 test "the saved form doesn't change, and may be reformatted" {
   expect ann_and_bob().save() == unamended
-  expect Trial.restore(unamended, secret()).traces() == ann_and_bob().traces()
-  expect Trial.restore(json.pretty(unamended), secret()).save() == unamended
+  expect Trial.restore(unamended, numbered_secret()).traces() == ann_and_bob().traces()
+  expect Trial.restore(json.pretty(unamended), numbered_secret()).save() == unamended
 }
 
 type Arrival { subject: Text, is_north: Bool, withdraws: Bool }
 
 test "a trial that's restored after every arrival matches one that never stopped" (
-  seed_number: Int,
+  secret_number: Int,
   arrivals: List<Arrival>,
 ) {
-  key = secret(seed_number)
+  secret = numbered_secret(secret_number)
   plan = plan_of([2, 1], [3, 6], ["north", "so\"uth\n"])
-  var steady = Trial.new(plan, key), restarted = Trial.new(plan, key)
+  var steady = Trial.new(plan, secret), restarted = Trial.new(plan, secret)
   for arrival in arrivals {
     subject = "#{arrival.subject}"
     category = steady.plan.categories[if arrival.is_north { 0 } else { 1 }]
@@ -50,38 +49,15 @@ test "a trial that's restored after every arrival matches one that never stopped
       steady.withdraw(subject)
     }
 
-    restarted = Trial.restore(restarted.save(), key)
+    restarted = Trial.restore(restarted.save(), secret)
     expect restarted.traces() == steady.traces()
     expect restarted.overall_balance() == steady.overall_balance()
   }
 }
 
-test "the wrong seed is refused, even before anyone is assigned" {
-  empty = Trial.new(plan_of([1, 1], [2]), secret()).save()
-  expect Trial.restore(empty, secret(1)) fails :seal_mismatch
-  expect Trial.restore(unamended, secret(1)) fails :seal_mismatch
-}
-
-// HMAC pads a short key with zeros, so this secret deals the very same trial (NOTES.md).
-test "a zero byte added to the secret makes no difference, but any other byte does" {
-  expect Trial.restore(unamended, concat([secret(), [u8(0)]])).save() == unamended
-  expect Trial.restore(unamended, concat([secret(), [u8(each(1..256))]])) fails :seal_mismatch
-}
-
-// HMAC replaces a longer key with its hash, so the README warns of saved trials that have one.
-test "a secret's SHA-256 stands in for it only if it's over 64 bytes" {
-  key = List.filled_by(each(32, 64, 65, 128), at => u8(at))
-  text = empty_trial(plan_of([1, 1], [2]), key).save()
-  if key.size > 64 {
-    expect Trial.restore(text, sha256.sha256(key)).save() == text
-  } else {
-    expect Trial.restore(text, sha256.sha256(key)) fails :seal_mismatch
-  }
-}
-
 test "a weight may only be left out of a record if it's 1, which is the default" {
-  expect Trial.restore(unamended.replace(`,"weight":1`, ""), secret()).save() == unamended
-  expect Trial.restore(unamended.replace(`,"weight":2`, ""), secret()) fails :seal_mismatch
+  expect Trial.restore(unamended.replace(`,"weight":1`, ""), numbered_secret()).save() == unamended
+  expect Trial.restore(unamended.replace(`,"weight":2`, ""), numbered_secret()) fails :seal_mismatch
 }
 
 // Its draws and its seal come from a separate program in Python. Every later version has to

@@ -1,10 +1,28 @@
+// Which secrets start a trial, which restore one, and that all of a secret counts.
+//
 // Nothing that's easier to come by may work just as a new trial's secret does. That goes for a few
 // of its bytes, and for its SHA-256, which someone may publish to show that it was fixed in
 // advance.
 
 import sha256
 import ../blocks { LongSeed, PlanError, ShortSeed, Trial }
-import ../helpers { Run, plan_of, usual_secret, usual_trial }
+import ../helpers {
+  Run, empty_trial, enroll, numbered_secret, plan_of, two_sites, usual_secret, usual_trial,
+}
+import ../seed { Choice, Seed, Stream }
+import ./saving { unamended }
+
+const stream = Stream { first_name: "north" }
+
+test "a trial needs a sound plan and a long enough secret" {
+  expect Trial(plan_of([2, 1], [4]), numbered_secret()) fails PlanError.block_size_misfits_ratio(4)
+  expect Trial(plan_of([2, 1], [3]), "1234") fails ShortSeed {}
+}
+
+test "a secret needs sixteen bytes" {
+  expect Seed(List.filled(each(0, 15), u8(7))) fails ShortSeed {}
+  expect Seed(List.filled(16, u8(7))).draw(:size, 1, stream, 1) == 0
+}
 
 test "a new trial takes a secret of 64 bytes, and none that's longer" {
   var trial = usual_trial(usual_secret.repeat(4))
@@ -22,7 +40,7 @@ test "a long secret and a short one have their own errors, which give the limits
   expect "{LongSeed { limit: 64 }}" == "a new trial's seed can have at most 64 bytes"
 }
 
-// Draws and seals use the same key, so a hash that can't open the record can't deal the trial.
+// Draws and seals use the same secret, so a hash that can't open the record can't deal the trial.
 test "no trial starts with a secret that its SHA-256 stands in for" (fill: u8) {
   for size in 0..=200 {
     secret = List.filled_by(size, at => fill +% u8(at))
@@ -74,6 +92,32 @@ test "an unsound plan and a long secret keep their errors when the secret is all
   ) fails PlanError.block_size_misfits_ratio(3)
 }
 
+test "the wrong secret is refused, even before anyone is assigned" {
+  empty = Trial.new(plan_of([1, 1], [2]), numbered_secret()).save()
+  expect Trial.restore(empty, numbered_secret(1)) fails :seal_mismatch
+  expect Trial.restore(unamended, numbered_secret(1)) fails :seal_mismatch
+}
+
+// HMAC pads its key with zeros, so this secret deals the very same trial (NOTES.md).
+test "a zero byte added to the secret makes no difference, but any other byte does" {
+  expect Trial.restore(unamended, concat([numbered_secret(), [u8(0)]])).save() == unamended
+  expect Trial.restore(unamended, concat([
+    numbered_secret(),
+    [u8(each(1..256))],
+  ])) fails :seal_mismatch
+}
+
+// HMAC replaces a longer key with its hash, so the README warns of saved trials that have one.
+test "a secret's SHA-256 stands in for it only if it's over 64 bytes" {
+  secret = List.filled_by(each(32, 64, 65, 128), at => u8(at))
+  text = empty_trial(plan_of([1, 1], [2]), secret).save()
+  if secret.size > 64 {
+    expect Trial.restore(text, sha256.sha256(secret)).save() == text
+  } else {
+    expect Trial.restore(text, sha256.sha256(secret)) fails :seal_mismatch
+  }
+}
+
 // Saved by a version that accepted 16 zero bytes. Every later version has to restore it.
 const with_zero_secret = `{"plan":{"groups":[{"name":"A","weight":1},{"name":"B","weight":1}],`
   + `"block_sizes":[4],"categories":["Leeds","York"]},"traces":[`
@@ -92,4 +136,33 @@ test "a running trial whose secret is all zeros goes on" {
   var run = Run(Trial.restore(with_zero_secret, secret), secret)
   expect run.trial.save() == with_zero_secret
   expect run.enroll(1, 4) == "ABAB" and run.enroll(5, 8) == "BABA"
+}
+
+test "another secret gives other groups" {
+  var first = two_sites(1), second = two_sites(2)
+  expect enroll(edit first, 1, 30, "north") != enroll(edit second, 1, 30, "north")
+}
+
+// HMAC treats a key of over 64 bytes differently, so there's a size on each side of that.
+test "every byte of the secret changes the draws and the seal" {
+  secret = List.filled_by(each(16, 32, 64, 65, 300), at => u8.wrap(at))
+  seed = Seed(secret)
+  limit = Int.max_value()
+  for at in 0..secret.size {
+    var changed = copy secret
+    changed[at] ^= 1
+    other = Seed(changed)
+    for choice in Choice.all {
+      expect other.draw(choice, 1, stream, limit) != seed.draw(choice, 1, stream, limit)
+    }
+
+    expect not other.is_seal_of(seed.seal("a record"), "a record")
+  }
+}
+
+// These come from Python's hmac module.
+test "a long secret matches another implementation" {
+  seed = Seed(List.filled_by(300, at => u8.wrap(at)))
+  expect seed.draw(:place, 5_000_000_000, stream, Int.max_value()) == 5362505853843762757
+  expect seed.seal("a record") == "6cc670e71c27c7f41cdeb0e4a8164a2f82b0769c5682d8d1e40522852fdecb8a"
 }

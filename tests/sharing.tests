@@ -2,7 +2,7 @@
 
 import tasks
 import ../blocks { Amendment, Assignment, Trial }
-import ../helpers { plan_of, secret }
+import ../helpers { numbered_secret, plan_of }
 
 type Desk { trial: Trial }
 
@@ -23,7 +23,7 @@ fn Desk.recorded(self) -> List<Assignment> { @trial.assignments() }
 shared port Enrollment = Desk { enroll, close, rename, recorded }
 
 test "tasks that ask about the same subjects at once are all told what's on record" {
-  with Enrollment = Desk { trial: Trial.new(plan_of([1, 1], [2]), secret()) } {
+  with Enrollment = Desk { trial: Trial.new(plan_of([1, 1], [2]), numbered_secret()) } {
     told = tasks.map_index(24, task => {
       _ = tasks.sleep(Duration.from_ms(task % 5))
       Enrollment.enroll("P{task % 8}")
@@ -39,7 +39,7 @@ test "tasks that ask about the same subjects at once are all told what's on reco
 
 test "of tasks that spell one id in different ways at once, just one gets a place" {
   spellings = ["P01", "p01", " P01", "P01 "]
-  with Enrollment = Desk { trial: Trial.new(plan_of([1, 1], [2]), secret()) } {
+  with Enrollment = Desk { trial: Trial.new(plan_of([1, 1], [2]), numbered_secret()) } {
     told = tasks.map_index(4, task => Enrollment.enroll(spellings[task]))
     recorded = Enrollment.recorded()
     expect recorded.size == 1 and told.filter_map(answer => answer) == recorded
@@ -47,7 +47,7 @@ test "of tasks that spell one id in different ways at once, just one gets a plac
 }
 
 test "of tasks that enroll while others close the category, just those before the closing get in" {
-  with Enrollment = Desk { trial: Trial.new(plan_of([1, 1], [2]), secret()) } {
+  with Enrollment = Desk { trial: Trial.new(plan_of([1, 1], [2]), numbered_secret()) } {
     told = tasks.map_index(24, task => {
       _ = tasks.sleep(Duration.from_ms(task % 5))
       (Enrollment.enroll("P{task}"), if task % 5 == 2 { Enrollment.close() } else { none })
@@ -61,7 +61,7 @@ test "of tasks that enroll while others close the category, just those before th
 }
 
 test "of tasks that rename a category at once, just one does, and its old name then takes nobody" {
-  with Enrollment = Desk { trial: Trial.new(plan_of([1, 1], [2]), secret()) } {
+  with Enrollment = Desk { trial: Trial.new(plan_of([1, 1], [2]), numbered_secret()) } {
     told = tasks.map_index(24, task => {
       _ = tasks.sleep(Duration.from_ms(task % 5))
       (

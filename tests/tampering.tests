@@ -3,7 +3,7 @@
 
 import json
 import ../blocks { Amendment, Change, Trial }
-import ../helpers { plan_of, secret, usual_secret }
+import ../helpers { numbered_secret, plan_of, usual_secret }
 import ../record { Record }
 import ../seed { Seed }
 import ./amending { rename_leeds, suspend_leeds }
@@ -11,7 +11,7 @@ import ./saving { amended, ann_and_bob, renamed, unamended }
 
 test "a change to any one byte of a record is refused" {
   (text, its_secret): (Text, List<u8>) = each(
-    (unamended, secret()),
+    (unamended, numbered_secret()),
     (amended, concat([usual_secret])),
     (renamed, concat([usual_secret])),
   )
@@ -24,19 +24,20 @@ test "a change to any one byte of a record is refused" {
 
 test "a record that's cut short is refused" {
   for size in 0..unamended.size {
-    expect Trial.restore(unamended.bytes[..size], secret()) fails :unreadable(_)
+    expect Trial.restore(unamended.bytes[..size], numbered_secret()) fails :unreadable(_)
   }
 }
 
 test "swapped subjects and an erased withdrawal are refused" {
   swapped = unamended.replace("ann", "tmp").replace("bob", "ann").replace("tmp", "bob")
-  expect Trial.restore(swapped, secret()) fails :seal_mismatch
-  expect Trial.restore(unamended.replace("true", "false"), secret()) fails :seal_mismatch
+  expect Trial.restore(swapped, numbered_secret()) fails :seal_mismatch
+  expect Trial.restore(unamended.replace("true", "false"), numbered_secret()) fails :seal_mismatch
 }
 
 // Nine subjects in ten go to the first of three categories, and every seventh withdraws.
 fn trial_of(subjects: Int) -> Trial {
-  var trial = Trial.new(plan_of([1, 1, 2], [4, 8, 12], ["north", "south", "east"]), secret())
+  var trial =
+    Trial.new(plan_of([1, 1, 2], [4, 8, 12], ["north", "south", "east"]), numbered_secret())
   for number in 1..=subjects {
     _ = trial.assign("P{number}", if number % 10 == 0 { "south" } else { "north" })
     if number % 7 == 0 { trial.withdraw("P{number}") }
@@ -50,7 +51,7 @@ test "a long record is refused if it's altered anywhere" {
   subjects = each(3, 50, 1200)
   text = trial_of(subjects).save()
   var altered = json.decode<Record>(text)
-  expect Trial.restore(json.encode(altered), secret()).save() == text
+  expect Trial.restore(json.encode(altered), numbered_secret()).save() == text
 
   at = each(0, subjects / 2, subjects - 1)
   match each(0..8) {
@@ -64,7 +65,7 @@ test "a long record is refused if it's altered anywhere" {
     else => altered.seal.truncate(at % 64)
   }
 
-  expect Trial.restore(json.encode(altered), secret()) fails :seal_mismatch
+  expect Trial.restore(json.encode(altered), numbered_secret()) fails :seal_mismatch
 }
 
 test "a record is refused if a reason is altered, or a closing is hidden or shortened" {
@@ -137,21 +138,21 @@ test "a sealed record can't have an assignment that wasn't dealt" {
     else => traces[1] = traces[0]
   }
 
-  forged = record.write(trial.plan, traces, [], Seed(secret()))
-  expect Trial.restore(forged, secret()) fails :replay_differs(2)
+  forged = record.write(trial.plan, traces, [], Seed(numbered_secret()))
+  expect Trial.restore(forged, numbered_secret()) fails :replay_differs(2)
 }
 
 test "a long record's replay is checked to its end" {
   trial = trial_of(1200)
   var traces = trial.traces()
   traces[1199].block += 1
-  forged = record.write(trial.plan, traces, [], Seed(secret()))
-  expect Trial.restore(forged, secret()) fails :replay_differs(1200)
+  forged = record.write(trial.plan, traces, [], Seed(numbered_secret()))
+  expect Trial.restore(forged, numbered_secret()) fails :replay_differs(1200)
 }
 
 test "a sealed record with an unsound plan is refused" {
-  forged = record.write(plan_of([2, 1], [4]), [], [], Seed(secret()))
-  expect Trial.restore(forged, secret()) fails :unreadable(
+  forged = record.write(plan_of([2, 1], [4]), [], [], Seed(numbered_secret()))
+  expect Trial.restore(forged, numbered_secret()) fails :unreadable(
     "a block of 4 can't hold the exact ratio"
   )
 }

@@ -1,7 +1,7 @@
 // Checks the guessability of long trials against a plain watcher, who sees only the assignments.
 
 import ../blocks { Guessability, Plan, Trial }
-import ../helpers { plan_of, secret }
+import ../helpers { numbered_secret, plan_of }
 
 // The probability of each thing that the current block could still hold, as places for each group.
 type Urns = Map<List<Int>, F64>
@@ -81,7 +81,7 @@ test "a long trial's guessability is that of a plain watcher, in each category a
   plan.categories = List.filled_by(40, site => "site {site}")
 
   // Site 7 gets over half of the subjects, and site 0 gets none.
-  var trial = Trial.new(plan, secret())
+  var trial = Trial.new(plan, numbered_secret())
   for number in 0..2400 {
     _ = trial.assign(
       "P{number}",
