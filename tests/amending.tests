@@ -1,4 +1,4 @@
-// The owner's examples of amending a trial, and what an amendment is refused for.
+// What each kind of amendment does, and what it's refused for.
 
 import ../blocks { Amendment, Assignment, Change, Fraction, Refusal }
 import ../helpers { Run, plan_of, usual_trial }
