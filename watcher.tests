@@ -110,7 +110,7 @@ test "the watcher agrees with one who tries every way of cutting the history int
   }
 }
 
-test "so does a watcher of sizes that keep changing" {
+test "the watcher agrees with one who tries every way of cutting, when the sizes keep changing" {
   lists: List<List<Int>> = [[3, 9], [6], [12, 3, 6], [3]]
   seed = Seed(numbered_secret(each(0..10)))
   places_per_list = each(1, 2, 3, 5)

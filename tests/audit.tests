@@ -102,15 +102,15 @@ test "a long trial can be worked out again from its plan and its secret" {
   )
 }
 
-test "so can a trial with any secret" (start: [u8; 16], rest: List<u8>) {
+test "a trial with any secret can be worked out again" (start: [u8; 16], rest: List<u8>) {
   audit(plan_of([2, 1], [6, 3], ["north", "south"]), concat([start, rest]), 20)
 }
 
-test "so can a saved trial with a long secret" {
+test "a saved trial with a long secret can be worked out again" {
   audit(plan_of([2, 1], [6, 3], ["north", "south"]), List.filled(each(65, 128, 1000), u8(7)), 200)
 }
 
-test "so can a long trial that keeps being amended" {
+test "a long trial that keeps being amended can be worked out again" {
   lists: List<List<Int>> = [[30, 3], [9], [3, 6, 12], [12, 6, 3]]
   var changes = List<(Int, Change)>()
   for round in 0..50 {
@@ -128,7 +128,7 @@ test "so can a long trial that keeps being amended" {
 }
 
 // In each round two categories trade names, and a third gives its name up to a new one.
-test "so can a long trial whose categories keep being renamed" {
+test "a long trial whose categories keep being renamed can be worked out again" {
   var changes = List<(Int, Change)>()
   for round in 0..12 {
     changes.push((83 * round, :rename_category("north", "spare")))

@@ -1,13 +1,28 @@
-// Runs a trial beside a plain list of what it has answered, and checks its reports against that.
+// Runs a trial through generated steps, beside a model. There are three models, each with steps of
+// its own: a plain list of answers, a plain trial that's amended, and a trial with no renames.
 
 import ../blocks {
   Amendment, AmendmentRefusal, Assignment, Balance, Change, Group, Plan, Trace, Trial,
 }
 import ../helpers { empty_trial }
 
+// What the models share.
+
 type Subject = Int where 0 <= it < 24
+
+// The categories of the first and third models, which never add one.
 type Site = north | south
-type Step = arrive(Subject, Site) | withdraw(Subject)
+
+type Sizes = small | mixed | reversed | large
+
+fn Sizes.list(self) -> List<Int> {
+  match self {
+    :small => [6]
+    :mixed => [6, 12]
+    :reversed => [12, 6]
+    :large => [18]
+  }
+}
 
 const groups: List<Group> = [
   Group { name: "high", weight: 3 },
@@ -37,7 +52,11 @@ fn check_balance(balance: Balance, assigned: [Assignment], gone: Set<Text>, boun
   expect balance.worst_possible == bound and sixths(assigned) <= 6 * bound
 }
 
-test "a trial agrees with a plain list" (secret: [u8; 16], steps: List<Step>) {
+// The first model is a plain list of what the trial has answered. Nothing is amended.
+
+type ListStep = arrive(Subject, Site) | withdraw(Subject)
+
+test "a trial agrees with a plain list" (secret: [u8; 16], steps: List<ListStep>) {
   var trial =
     empty_trial(Plan { groups, block_sizes: [6, 12], categories: ["north", "south"] }, secret)
   var answers = List<Assignment>(), gone = Set<Text>()
@@ -83,29 +102,21 @@ test "a trial agrees with a plain list" (secret: [u8; 16], steps: List<Step>) {
   }
 }
 
-type AnySite = north | south | east
+// The second model is a PlainTrial, which is given every kind of amendment, sound or not.
 
-type Event =
-  | arrive(AnySite)
-  | add(AnySite)
-  | close(AnySite)
-  | reopen(AnySite)
+// Only north is in the starting plan, so at any step a name may be in use or not.
+type TriedName = north | south | east
+
+type AmendingStep =
+  | arrive(TriedName)
+  | add(TriedName)
+  | close(TriedName)
+  | reopen(TriedName)
   | resize(Sizes)
-  | rename(AnySite, AnySite)
-
-type Sizes = small | mixed | reversed | large
-
-fn Sizes.list(self) -> List<Int> {
-  match self {
-    :small => [6]
-    :mixed => [6, 12]
-    :reversed => [12, 6]
-    :large => [18]
-  }
-}
+  | rename(TriedName, TriedName)
 
 // A plain trial, which works everything out from the amendments that it has accepted.
-type Model { answers: List<Assignment> = [], amendments: List<Amendment> = [] }
+type PlainTrial { answers: List<Assignment> = [], amendments: List<Amendment> = [] }
 
 // What a category is now called, if it had this name before these amendments.
 fn name_after(name: Text, later: [Amendment]) -> Text {
@@ -117,7 +128,7 @@ fn name_after(name: Text, later: [Amendment]) -> Text {
   now
 }
 
-fn Model.sites(self) -> List<Text> {
+fn PlainTrial.sites(self) -> List<Text> {
   var sites: List<Text> = [name_after("north", @amendments)]
   for made in @amendments {
     if made.change is :add_category(name) {
@@ -128,7 +139,7 @@ fn Model.sites(self) -> List<Text> {
   sites
 }
 
-fn Model.size_lists(self) -> List<List<Int>> {
+fn PlainTrial.size_lists(self) -> List<List<Int>> {
   var lists: List<List<Int>> = [[6]]
   for made in @amendments {
     if made.change is :set_block_sizes(sizes) { lists.push(sizes) }
@@ -137,7 +148,7 @@ fn Model.size_lists(self) -> List<List<Int>> {
   lists
 }
 
-fn Model.is_closed(self, site: Str) -> Bool {
+fn PlainTrial.is_closed(self, site: Str) -> Bool {
   switches = @amendments.count(
     made => made.change is :close_category(name) | :reopen_category(name)
       and name_after(name, @amendments[made.number..]) == site
@@ -145,7 +156,7 @@ fn Model.is_closed(self, site: Str) -> Bool {
   switches % 2 == 1
 }
 
-fn Model.answers_in(self, site: Str) -> List<Assignment> {
+fn PlainTrial.answers_in(self, site: Str) -> List<Assignment> {
   @answers.filter(
     told => name_after(
       told.category,
@@ -154,7 +165,7 @@ fn Model.answers_in(self, site: Str) -> List<Assignment> {
   )
 }
 
-fn Model.refusal(self, change: Change) -> AmendmentRefusal? {
+fn PlainTrial.refusal(self, change: Change) -> AmendmentRefusal? {
   match change {
     :add_category(name) if @sites().has(name) => :existing_category(name)
     :close_category(name) if not @sites().has(name) => :unknown_category(name)
@@ -168,7 +179,7 @@ fn Model.refusal(self, change: Change) -> AmendmentRefusal? {
   }
 }
 
-fn Model.check_amending(edit self, edit trial: Trial, change: Change) {
+fn PlainTrial.check_amending(edit self, edit trial: Trial, change: Change) {
   if @refusal(change) is some(expected) {
     saved = trial.save()
     expect trial.amend(change, "why") fails AmendmentRefusal(refusal) and refusal == expected
@@ -183,7 +194,7 @@ fn Model.check_amending(edit self, edit trial: Trial, change: Change) {
   expect (trial.traces(), trial.overall_guessability()) == before
 }
 
-fn Model.check_arrival(edit self, edit trial: Trial, site: Text) {
+fn PlainTrial.check_arrival(edit self, edit trial: Trial, site: Text) {
   subject = "P{@answers.size}"
   if not @sites().has(site) {
     expect trial.assign(subject, site) fails :unknown_category(named) and named == site
@@ -198,13 +209,13 @@ fn Model.check_arrival(edit self, edit trial: Trial, site: Text) {
 
 test "an amended trial agrees with a plain one, and with one that's restored" (
   secret: [u8; 16],
-  events: List<Event>,
+  steps: List<AmendingStep>,
   restarts: Bool,
 ) {
   var trial = empty_trial(Plan { groups, block_sizes: [6], categories: ["north"] }, secret)
-  var model = Model {}
-  for event in events {
-    match event {
+  var model = PlainTrial {}
+  for step in steps {
+    match step {
       :arrive(site) => for _ in 0..4 { model.check_arrival(edit trial, site.name) }
       :add(site) => model.check_amending(edit trial, :add_category(site.name))
       :close(site) => model.check_amending(edit trial, :close_category(site.name))
@@ -231,19 +242,28 @@ test "an amended trial agrees with a plain one, and with one that's restored" (
   }
 }
 
-type Name = north | south | east | west
-type Turn = arrive(Site) | withdraw(Subject) | switch(Site) | resize(Sizes) | rename(Site, Name)
+// The third model is a second real trial, which takes every step but the renames.
+
+// What a Site may be renamed to, which includes the name that the other has given up.
+type NewName = north | south | east | west
+
+type RenamingStep =
+  | arrive(Site)
+  | withdraw(Subject)
+  | switch(Site)
+  | resize(Sizes)
+  | rename(Site, NewName)
 
 test "a trial with renames deals and reports just as one without them" (
   secret: [u8; 16],
-  turns: List<Turn>,
+  steps: List<RenamingStep>,
   restarts: Bool,
 ) {
   plan = Plan { groups, block_sizes: [6, 12], categories: ["north", "south"] }
   var renamed = empty_trial(plan, secret), plain = empty_trial(plan, secret)
   var names = copy plan.categories, told_names = List<Text>()
-  for turn in turns {
-    match turn {
+  for step in steps {
+    match step {
       :arrive(site) => if plain.is_open(site.name) {
         for _ in 0..4 {
           _ = plain.assign("{told_names.size}", site.name)
