@@ -1,10 +1,15 @@
-// Runs a trial far larger than any real one through every call, and prints how long each took.
+// Runs three trials far larger than any real one through every call, and prints how long each took.
 
 import blocks { Group, Plan, Trial }
 
 const subjects = 500_000
 const sites = 1000
-const late_sites = 100_000
+
+// Each of these rounds adds a category, makes three more amendments and assigns a subject.
+const amending_rounds = 100_000
+
+// In each of these, one category gives up its name to a new one, which gets a subject.
+const renaming_rounds = 100_000
 
 fn lap(edit start: MonotonicTime, job: Str) {
   now = Clock.monotonic()
@@ -24,6 +29,14 @@ fn main() {
   }
 
   secret = "a fixed seed, so that a failure repeats"
+  assign_many(plan, secret)
+  amend_often(plan, secret)
+  look_up_everyone(rename_often(plan, secret))
+}
+
+// If assigning, reporting a balance or refusing an id searched the subjects, this would take
+// minutes.
+fn assign_many(plan: Plan, secret: Str) {
   var trial = Trial.new(plan, secret), start = Clock.monotonic()
   for number in 0..subjects {
     // Half of the subjects go to one site, so that it has a long history.
@@ -61,15 +74,13 @@ fn main() {
   }
 
   lap(edit start, "refusing every id, retyped")
-  amend_often(plan, secret)
-  rename_often(plan, secret)
 }
 
 // If any call searched the amendments, or an amendment visited every category, this would take
 // minutes.
 fn amend_often(plan: Plan, secret: Str) {
   var trial = Trial.new(plan, secret), start = Clock.monotonic()
-  for round in 0..late_sites {
+  for round in 0..amending_rounds {
     site = "late site {round}"
     _ = trial.amend(:add_category(site), "it joined late")
     _ = trial.amend(:close_category(site), "it wasn't ready")
@@ -79,12 +90,12 @@ fn amend_often(plan: Plan, secret: Str) {
   }
 
   lap(edit start, "amending")
-  for number in late_sites..subjects {
-    _ = trial.assign("subject {number}", "late site {number % late_sites}")
+  for number in amending_rounds..subjects {
+    _ = trial.assign("subject {number}", "late site {number % amending_rounds}")
   }
 
   lap(edit start, "assigning after that")
-  if trial.overall_balance().worst_possible != 10 * (sites + late_sites) {
+  if trial.overall_balance().worst_possible != 10 * (sites + amending_rounds) {
     panic("the bound is wrong")
   }
 
@@ -102,17 +113,17 @@ fn amend_often(plan: Plan, secret: Str) {
 }
 
 // If a rename visited its category's subjects or the other categories, or any call followed a chain
-// of old names, this would take minutes.
-fn rename_often(plan: Plan, secret: Str) {
+// of old names, this would take minutes. It returns the trial as restored.
+fn rename_often(plan: Plan, secret: Str) -> Trial {
   var trial = Trial.new(plan, secret), start = Clock.monotonic()
-  for round in 0..late_sites {
+  for round in 0..renaming_rounds {
     _ = trial.amend(:rename_category("site 1", "former site {round}"), "it gave up its name")
     _ = trial.amend(:add_category("site 1"), "it took that name")
     _ = trial.assign("early subject {round}", "site 1")
   }
 
   var name = "site 0"
-  for number in late_sites..subjects {
+  for number in renaming_rounds..subjects {
     _ = trial.assign("subject {number}", name)
     if number % 2 == 0 {
       _ = trial.amend(:rename_category(name, "name {number}"), "it was mistyped")
@@ -121,12 +132,12 @@ fn rename_often(plan: Plan, secret: Str) {
   }
 
   lap(edit start, "renaming and assigning")
-  for number in late_sites..subjects by 2 { trial.withdraw("subject {number}") }
-  if trial.balance(name).tallies.sum(tally => tally.remaining) != (subjects - late_sites) / 2 {
+  for number in renaming_rounds..subjects by 2 { trial.withdraw("subject {number}") }
+  if trial.balance(name).tallies.sum(tally => tally.remaining) != (subjects - renaming_rounds) / 2 {
     panic("the tallies are wrong")
   }
 
-  if trial.guessability(name).assignments != subjects - late_sites {
+  if trial.guessability(name).assignments != subjects - renaming_rounds {
     panic("the watcher missed some")
   }
 
@@ -135,31 +146,41 @@ fn rename_often(plan: Plan, secret: Str) {
   lap(edit start, "saving the renamed trial")
   restored = Trial.restore(saved, secret)
   lap(edit start, "restoring it")
+  if restored.save() != saved or restored.overall_balance() != trial.overall_balance() {
+    panic("the restored trial differs")
+  }
+
+  restored
+}
+
+// Asks the trial from `rename_often` for each subject's category, and whether it has withdrawn.
+fn look_up_everyone(trial: Trial) {
+  // The later subjects are all in the first category, which was last renamed at the last even
+  // number.
+  last_name = "name {subjects - 2}"
+  var start = Clock.monotonic()
   for number in 0..subjects {
-    is_early = number < late_sites
+    is_early = number < renaming_rounds
     subject = if is_early { "early subject {number}" } else { "subject {number}" }
 
     // Each early subject's category gave up its name in the next round, if there was one.
     category = if not is_early {
-      name
-    } else if number + 1 < late_sites {
+      last_name
+    } else if number + 1 < renaming_rounds {
       "former site {number + 1}"
     } else {
       "site 1"
     }
 
-    if restored.category_of(subject) != some(category) { panic("a subject's category is wrong") }
-    if restored.has_withdrawn(subject) != (not is_early and number % 2 == 0) {
+    if trial.category_of(subject) != some(category) { panic("a subject's category is wrong") }
+    if trial.has_withdrawn(subject) != (not is_early and number % 2 == 0) {
       panic("a withdrawal is wrong")
     }
 
-    if restored.category_of("{subject} ") != none { panic("a retyped id has a category") }
-    _ = restored.has_withdrawn("{subject} ") catch :unknown_subject(_) { continue }
+    if trial.category_of("{subject} ") != none { panic("a retyped id has a category") }
+    _ = trial.has_withdrawn("{subject} ") catch :unknown_subject(_) { continue }
     panic("a retyped id was told whether it has withdrawn")
   }
 
   lap(edit start, "asking about every id, as it is and retyped")
-  if restored.save() != saved or restored.overall_balance() != trial.overall_balance() {
-    panic("the restored trial differs")
-  }
 }
