@@ -1,4 +1,5 @@
-import ./helpers { plan_of }
+import ./blocks { Trial }
+import ./helpers { plan_of, usual_secret }
 
 test "a ratio is reduced to lowest terms" {
   design = Design(plan_of([6, 4, 2], [6, 12]))
@@ -36,6 +37,34 @@ test "each group needs a name of its own" {
   expect Design(plan) fails :repeated_group("A")
   plan.groups[1].name = ""
   expect Design(plan) fails :blank_name
+}
+
+fn error_for(groups: [(Str, Int)], block_sizes: [Int], categories: [Str]) -> Text {
+  plan = Plan {
+    groups: groups.map(((name, weight)) => Group { name, weight }),
+    block_sizes,
+    categories: categories.map(name => "{name}"),
+  }
+
+  _ = Trial.new(plan, usual_secret) catch PlanError(error) { return "{error}" }
+  "no error"
+}
+
+// Each plan has the fault that's named, and the one that's checked next.
+test "a plan with several faults gets the error for the first" {
+  a = ("A", 1)
+  b = ("B", 1)
+  weightless = ("B", 0)
+  sites = ["Leeds", "York"]
+  expect error_for([a], [], []) == "a plan needs at least two groups"
+  expect error_for([a, b], [], []) == "a plan needs at least one block size"
+  expect error_for([a, a], [4], []) == "a plan needs at least one category"
+  expect error_for([a, a], [4], [" "]) == "a group or a category has a blank name"
+  expect error_for([a, a], [4], ["Leeds", "Leeds"]) == `the group "A" is listed twice`
+  expect error_for([a, b], [4, 4], ["Leeds", "Leeds"]) == `the category "Leeds" is listed twice`
+  expect error_for([a, weightless], [4, 4], sites) == "the block size 4 is listed twice"
+  expect error_for([a, weightless], [5], sites) == `the group "B" needs a weight of at least 1`
+  expect error_for([a, b], [5, 3], sites) == "a block of 5 can't hold the exact ratio"
 }
 
 test "a block size is accepted exactly when every group's share of it is whole" {

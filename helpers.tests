@@ -1,6 +1,6 @@
 // The helpers that several test files share.
 
-import ./blocks { Change, Trace, Trial }
+import ./blocks { Change, Guessability, Trace, Trial }
 import ./dealer { Dealer, Place }
 import ./design { Design, Group, Plan }
 import ./record
@@ -70,6 +70,10 @@ pub fn with_ids(trial: Trial, ids: [Text]) -> Trial {
   traces = trial.traces().map(each => Trace { ..each, subject: ids[each.number - 1] })
   forged = record.write(trial.starting_plan, traces, trial.amendments, Seed(usual_secret))
   Trial.restore(forged, usual_secret)
+}
+
+pub fn score_of(report: Guessability) -> Text {
+  "{report.guessed} of {report.assignments}, {report.certain} certain"
 }
 
 // A test that has a Run runs twice, and the second time its trial is saved and restored after every

@@ -1,17 +1,14 @@
 // What each kind of amendment does, and what it's refused for.
 
-import ../blocks { Amendment, Assignment, Change, Fraction, Refusal }
-import ../helpers { Run, plan_of, usual_trial }
+import ../blocks { Amendment, AmendmentRefusal, Assignment, Change, Fraction, Refusal }
+import ../helpers { Run, plan_of, score_of, usual_trial }
 
 // The block of each subject so far, and that block's size.
 fn Run.blocks(self) -> List<(Int, Int)> {
   @trial.traces().map(each => (each.block, each.block_size))
 }
 
-fn Run.score_in(self, category: Str) -> Text {
-  score = @trial.guessability(category)
-  "{score.guessed} of {score.assignments}, {score.certain} certain"
-}
+fn Run.score_in(self, category: Str) -> Text { score_of(@trial.guessability(category)) }
 
 test "a category that's added starts its own blocks" {
   var run = Run(usual_trial())
@@ -156,6 +153,36 @@ test "a refused amendment says why, and changes nothing" {
 
   expect run.trial.save() == saved and run.trial.plan == run.trial.starting_plan
   expect run.enroll(1, 1) == "B" and run.trial.balance("Leeds").worst_possible == 2
+}
+
+fn Run.refusal_of(edit self, change: Change, reason: Str = "protocol 2") -> Text {
+  @amend(change, reason) catch AmendmentRefusal(refusal) { return "{refusal}" }
+  "no refusal"
+}
+
+test "each refusal of an amendment prints in words" {
+  var run = Run(usual_trial())
+  run.amend(:close_category("York"))
+  expect run.refusal_of(:add_category("Hull"), " ") == "an amendment needs a reason"
+  expect run.refusal_of(:add_category(" ")) == "a category can't have a blank name"
+  expect run.refusal_of(:add_category("York")) == `the plan already has the category "York"`
+  expect run.refusal_of(:close_category("Hull")) == `the plan has no category "Hull"`
+  expect run.refusal_of(:close_category("York")) == `the category "York" is already closed`
+  expect run.refusal_of(:reopen_category("Leeds")) == `the category "Leeds" is already open`
+  expect run.refusal_of(:set_block_sizes([4])) == "those block sizes are already in force"
+  expect run.refusal_of(:set_block_sizes([5, 5])) == "the block size 5 is listed twice"
+}
+
+test "a change prints each name as it is, with nothing escaped" {
+  var run = Run(usual_trial())
+  run.amend(:add_category(`St "Mary"\East`))
+  run.amend(:rename_category(`St "Mary"\East`, "Zürich"))
+  run.amend(:set_block_sizes([8]))
+  expect run.trial.amendments.map(made => "{made.change}") == [
+    `add category "St "Mary"\East"`,
+    `rename category "St "Mary"\East" to "Zürich"`,
+    "set block sizes to 8",
+  ]
 }
 
 // Leeds becomes Leeds General after three subjects, and then has five more.

@@ -1,6 +1,6 @@
 // Giving a subject a group, asking again, and looking a subject up.
 
-import ../blocks { Assignment }
+import ../blocks { Assignment, Refusal }
 import ../helpers { Run, enroll, two_sites, usual_trial }
 
 // These were worked out by a separate program in Python. If they change, saved trials break.
@@ -44,6 +44,15 @@ test "a refused arrival leaves no trace" {
   expect trial.assign(each("", " "), "north") fails :blank_subject
   expect trial.assign("ann", "North") fails :unknown_category("North")
   expect trial.find("ann") is none and trial.assignments().is_empty()
+}
+
+test "a blank subject is refused before an unknown category, and each refusal prints in words" {
+  var trial = usual_trial()
+  expect trial.assign(" ", "Hull") fails Refusal(blank) and "{blank}" == "a subject can't be blank"
+  expect trial.assign("P01", "Hull") fails Refusal(no_site)
+    and "{no_site}" == `the plan has no category "Hull"`
+  expect trial.withdraw("P01") fails Refusal(no_subject)
+    and "{no_subject}" == `the subject "P01" has no assignment`
 }
 
 test "a subject's category shows that two sites used one id, whatever they're called" {

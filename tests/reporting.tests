@@ -1,7 +1,7 @@
 // The balance, the guessability and the traces of short trials.
 
 import ../blocks { Balance, Fraction, Guessability, Tally, Trace, Trial }
-import ../helpers { enroll, numbered_secret, plan_of, two_sites }
+import ../helpers { Run, enroll, numbered_secret, plan_of, score_of, two_sites, usual_trial }
 
 test "a withdrawal shows in the remaining balance alone" {
   var trial = two_sites()
@@ -41,6 +41,46 @@ test "each category is watched by itself, and withdrawals hide nothing" {
   expect trial.overall_guessability()
     == Guessability { assignments: 5, guessed: 3.5, certain: 2, blind_rate: 0.5 }
   expect trial.guessability("west") fails :unknown_category("west")
+}
+
+// Each group's assigned and remaining, and then the imbalance, the worst possible and the imbalance
+// of those who remain.
+fn figures(balance: Balance) -> Text {
+  assigned = balance.tallies.map(tally => "{tally.assigned}").join(", ")
+  remaining = balance.tallies.map(tally => "{tally.remaining}").join(", ")
+  "{assigned} | {remaining} | {balance.imbalance} | {balance.worst_possible} | "
+    + "{balance.remaining_imbalance}"
+}
+
+test "withdrawals can empty a group while the imbalance is 0" {
+  var run = Run(usual_trial())
+  expect run.enroll(1, 8) == "BABAAABB"
+  for subject in ["P01", "P03", "P07", "P08"] { run.trial.withdraw(subject) }
+  run.end_step()
+  expect figures(run.trial.balance("Leeds")) == "4, 4 | 4, 0 | 0 | 2 | 4"
+}
+
+test "the reports follow each category through withdrawals and amendments" {
+  var run = Run(usual_trial(weights: [3, 2, 1], sizes: [6]))
+  expect run.enroll(1, 4) == "BBCA"
+  run.trial.withdraw("P01")
+  run.amend(:rename_category("Leeds", "Leeds General"))
+  run.amend(:add_category("Leeds"))
+  run.amend(:set_block_sizes([12]))
+  expect run.enroll(5, 7) == "ABB"
+  run.trial.withdraw("P05")
+  run.amend(:close_category("Leeds"))
+  run.trial.withdraw("P06")
+  expect run.enroll(8, 8, "Leeds General") == "A"
+  expect run.trial.trace_of("P08") is some(last)
+    and (last.position, last.block, last.block_size) == (5, 1, 6)
+
+  expect figures(run.trial.balance("Leeds General")) == "2, 2, 1 | 2, 1, 1 | 1/3 | 2 | 1/2"
+  expect figures(run.trial.balance("Leeds")) == "1, 2, 0 | 0, 1, 0 | 1 | 2 | 1/2"
+  expect figures(run.trial.overall_balance()) == "3, 4, 1 | 2, 2, 1 | 1 | 6 | 1/3"
+  expect score_of(run.trial.guessability("Leeds General")) == "2 of 5, 2 certain"
+  expect score_of(run.trial.guessability("Leeds")) == "1 of 3, 0 certain"
+  expect score_of(run.trial.overall_guessability()) == "3 of 8, 2 certain"
 }
 
 test "a trace gives the block and the position in it" {

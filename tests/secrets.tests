@@ -5,7 +5,7 @@
 // advance.
 
 import sha256
-import ../blocks { LongSeed, PlanError, ShortSeed, Trial }
+import ../blocks { LongSeed, PlanError, RestoreError, ShortSeed, Trial }
 import ../helpers {
   Run, empty_trial, enroll, numbered_secret, plan_of, two_sites, usual_secret, usual_trial,
 }
@@ -96,6 +96,19 @@ test "the wrong secret is refused, even before anyone is assigned" {
   empty = Trial.new(plan_of([1, 1], [2]), numbered_secret()).save()
   expect Trial.restore(empty, numbered_secret(1)) fails :seal_mismatch
   expect Trial.restore(unamended, numbered_secret(1)) fails :seal_mismatch
+}
+
+test "a restore refuses a short secret before it reads the record, and none for being long" {
+  var trial = usual_trial()
+  expect enroll(edit trial, 1, 1) == "B"
+  saved = trial.save()
+  expect Trial.restore(saved, "0123456789abcde") fails ShortSeed {}
+  expect Trial.restore("not a record", "0123456789abcde") fails ShortSeed {}
+  expect Trial.restore("not a record", usual_secret) fails RestoreError(unread)
+    and "{unread}".starts_with("the record can't be read: ")
+  expect Trial.restore(saved, each("0123456789abcdeg", usual_secret.repeat(5))) fails RestoreError(
+    wrong
+  ) and "{wrong}" == "the seed isn't this trial's, or the record has been altered"
 }
 
 // HMAC pads its key with zeros, so this secret deals the very same trial (NOTES.md).
