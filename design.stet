@@ -70,11 +70,19 @@ pub type Design {
     any size in sizes { size / @ratio.round_size == @most_rounds }
   }
 
+// Checks a plan. One with several faults gets the error for the first that's found, so callers can
+// see the order of these checks, and it mustn't change. NOTES.md lists it.
 pub fn Design.new(plan: Plan) -> Design fails PlanError {
   claim if succeeds { result.follows(plan) and plan.has_distinct_names() }
   claim if succeeds { result.size_lists.size == 1 }
 
-  check_lists(plan)
+  if plan.groups.size < 2 { fail :too_few_groups }
+  check_has_size(plan.block_sizes)
+  if plan.categories.is_empty() { fail :no_categories }
+  check_names(plan)
+  check_sizes_differ(plan.block_sizes)
+  check_weights(plan.groups)
+
   weights = lowest_terms(plan.groups.map(group => group.weight))
   round_size = weights.sum(weight => i128(weight))
   sizes = in_whole_rounds(plan.block_sizes, round_size)
@@ -95,11 +103,23 @@ pub fn Design.change_sizes(edit self, sizes: [Int]) fails PlanError {
     identical(self, old self)
   }
 
-  if sizes.is_empty() { fail :no_block_sizes }
-  if first_repeat(sizes) is some(size) { fail :repeated_block_size(size) }
+  check_has_size(sizes)
+  check_sizes_differ(sizes)
   checked = in_whole_rounds(sizes, @ratio.round_size)
   @most_rounds = max(@most_rounds, @ratio.most_rounds_in(checked))
   @size_lists.push(checked)
+}
+
+// These are the three rules for block sizes, for a new plan and an amendment alike. They aren't one
+// function because a plan's other checks come between them.
+
+fn check_has_size(sizes: [Int]) fails PlanError {
+  if sizes.is_empty() { fail :no_block_sizes }
+}
+
+// Listing a size twice might be a slip, or a wish to make it likelier, and we can't tell which.
+fn check_sizes_differ(sizes: [Int]) fails PlanError {
+  if first_repeat(sizes) is some(size) { fail :repeated_block_size(size) }
 }
 
 fn in_whole_rounds(sizes: [Int], round_size: i128) -> List<Positive> fails PlanError {
@@ -150,21 +170,17 @@ pub spec fn Plan.has_distinct_names(self) -> Bool {
     and every a in 0..@categories.size, b in 0..a { @categories[a] != @categories[b] }
 }
 
-fn check_lists(plan: Plan) fails PlanError {
+fn check_names(plan: Plan) fails PlanError {
   claim if succeeds { plan.has_distinct_names() }
-
-  if plan.groups.size < 2 { fail :too_few_groups }
-  if plan.block_sizes.is_empty() { fail :no_block_sizes }
-  if plan.categories.is_empty() { fail :no_categories }
 
   group_names = plan.groups.map(group => group.name)
   if (group_names + plan.categories).any(name => name.is_blank()) { fail :blank_name }
   if first_repeat(group_names) is some(name) { fail :repeated_group(name) }
   if first_repeat(plan.categories) is some(name) { fail :repeated_category(name) }
+}
 
-  // Listing a size twice might be a slip, or a wish to make it likelier, and we can't tell which.
-  if first_repeat(plan.block_sizes) is some(size) { fail :repeated_block_size(size) }
-  for group in plan.groups {
+fn check_weights(groups: [Group]) fails PlanError {
+  for group in groups {
     if group.weight < 1 { fail :weight_not_positive(group.name) }
   }
 }
