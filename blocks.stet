@@ -17,7 +17,7 @@ import ./fraction
 import ./ids { are_alike }
 import ./imbalance { bound_widens, bounds_add, is_imbalance, is_within }
 import ./record
-import ./seed { Seed, Stream, max_new_seed_size, min_new_unpadded_size, unpadded_size }
+import ./seed { Seed, Stream }
 import ./watcher
 
 pub type Plan = design.Plan
@@ -233,7 +233,8 @@ spec fn total_for(counts: [MapEntry<(Int, Int), Int>], group: Int) -> Int {
 }
 
 // Starts a trial. The secret decides every assignment, so take it from `Random.bytes(32)`, use it
-// for one trial only, and keep it from anyone who enrolls subjects.
+// for one trial only, and keep it from anyone who enrolls subjects. seed.stet says which secrets
+// are accepted.
 pub fn Trial.new(take plan: Plan, secret: [u8]) -> Trial fails PlanError | ShortSeed | LongSeed {
   claim if succeeds { result.plan == old plan and result.entries.size == 0 }
   claim if succeeds {
@@ -248,23 +249,19 @@ pub fn Trial.new(take plan: Plan, secret: [u8]) -> Trial fails PlanError | Short
   claim if succeeds { not is_padded }
   claim if fails ShortSeed(_) { secret.size < 16 or is_padded }
 
-  trial = Trial.empty(plan, secret)
-  if secret.size > max_new_seed_size { fail LongSeed { limit: max_new_seed_size } }
-  if unpadded_size(secret) < min_new_unpadded_size { fail ShortSeed {} }
-  trial
+  // An unsound plan's error comes before any about the secret.
+  design = Design(plan)
+  seed = Seed.for_new_trial(secret)
+  Trial.empty(plan, design, seed)
 }
 
-// A trial with no subjects yet. It takes a long or padded secret too, since a saved trial may have
-// one.
-fn Trial.empty(take plan: Plan, secret: [u8]) -> Trial fails PlanError | ShortSeed {
-  claim if succeeds { result.plan == old plan and result.entries.size == 0 }
-  claim if succeeds {
-    result.starting_plan == old plan and result.amendments.size == 0
-  }
+// A trial with no subjects yet, from a plan that has passed its checks and given this design.
+fn Trial.empty(take plan: Plan, take design: Design, take seed: Seed) -> Trial {
+  proved require design.follows(plan) and design.size_lists.size == 1 and plan.has_distinct_names()
+  claim result.plan == old plan and result.entries.size == 0
+  claim result.starting_plan == old plan and result.amendments.size == 0
+  claim result.seed == old seed
 
-  claim if succeeds { result.seed.is_from(secret) }
-
-  design = Design(plan)
   var indexes = Map<Text, Int>(), first_names = Map<Text, Int>()
   for category, name in plan.categories {
     indexes[name] = category
@@ -275,7 +272,7 @@ fn Trial.empty(take plan: Plan, secret: [u8]) -> Trial fails PlanError | ShortSe
     plan,
     starting_plan: plan,
     amendments: [],
-    seed: Seed(secret),
+    seed,
     design,
     indexes,
     dealers: plan.categories.map(name => Dealer(design.ratio, Stream { first_name: name })),
@@ -735,12 +732,11 @@ pub fn Trial.restore(saved: [u8], secret: [u8]) -> Trial fails RestoreError | Sh
     result.seed.is_from(secret) and result.is_as_recorded(record.read(saved, Seed(secret)))
   }
 
-  found = record.read(saved, Seed(secret))
+  seed = Seed(secret)
+  found = record.read(saved, seed)
   spec recorded = found
-  var trial = Trial.empty(found.plan, secret) catch PlanError(e) {
-    fail RestoreError.unreadable("{e}")
-  }
-
+  design = Design(found.plan) catch e { fail RestoreError.unreadable("{e}") }
+  var trial = Trial.empty(found.plan, design, seed)
   for at, expected in found.traces {
     invariant trial.starting_plan == recorded.plan
       and trial.seed.is_from(secret)

@@ -33,8 +33,11 @@ pub fn first_places(design: Design, count: Int, secret_number: Int = 0) -> List<
 
 // A trial with no subjects. If a new trial can't have its secret, it's a restored one.
 pub fn empty_trial(plan: Plan, secret: [u8]) -> Trial {
-  if secret.size <= 64 and secret[11..].any(byte => byte != 0) { return Trial.new(plan, secret) }
-  Trial.restore(record.write(plan, [], [], Seed(secret)), secret)
+  _ = Seed.for_new_trial(secret) catch _ {
+    return Trial.restore(record.write(plan, [], [], Seed(secret)), secret)
+  }
+
+  Trial.new(plan, secret)
 }
 
 pub const usual_secret = "0123456789abcdef"

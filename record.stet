@@ -63,7 +63,8 @@ pub fn write(
 }
 
 // Reads a record, and checks that it's just what was written with this seed. A replay alone
-// wouldn't notice two subjects being swapped, or a wrong seed that agrees on the first few groups.
+// wouldn't notice two subjects being swapped, or a wrong secret that agrees on the first few
+// groups.
 pub fn read(saved: [u8], seed: Seed) -> Record fails RestoreError {
   claim if succeeds {
     json.decode_strict<Record>(saved) == result and result.is_sealed_by(seed)

@@ -1,37 +1,68 @@
 // The source of every random choice. A choice depends only on the secret and on what it's for, so
 // an auditor can repeat it, and one category's arrivals can't affect another's groups.
 //
+// The secret is the caller's bytes, and a Seed is a secret that has been accepted and can draw.
+// Only the public errors and their messages, which can't change, call the bytes a seed.
+//
 // Saved trials depend on every byte of the messages that are hashed here.
 
 import codec
 import sha256
 
-// A shorter secret could be found by trying each one against the assignments so far.
-pub const min_seed_size = 16
+// Which secrets are accepted:
+//
+//                     A new trial     A restored trial
+//   Size              16 to 64 bytes  16 bytes or more
+//   Less final zeros  12 or more      any
+//
+// A restored trial is held to less because it can't change its secret, and earlier versions started
+// trials with ones that a new trial now refuses.
 
-// HMAC pads its key with zeros, so those at a secret's end add nothing to it. This is how many
-// bytes a new trial's secret needs without them. It's under 16 because one random secret in 256
-// ends in a zero.
-pub const min_new_unpadded_size = 12
+// A shorter secret could be found by trying each one against the assignments so far.
+const min_secret_size = 16
+
+// HMAC replaces a longer key with its SHA-256, so that hash would give the trial away.
+const max_new_secret_size = 64
+
+// HMAC pads its key with zeros, so those at a secret's end add nothing to it. This is under 16
+// because one random secret in 256 ends in a zero.
+const min_new_unpadded_size = 12
+
+pub type Seed { secret: List<u8> } where secret.size >= min_secret_size
+
+// Accepts any secret that a restored trial may have.
+pub fn Seed.new(secret: [u8]) -> Seed fails ShortSeed {
+  claim fails == (secret.size < 16)
+  claim if succeeds { result.is_from(secret) }
+
+  if secret.size < min_secret_size { fail ShortSeed {} }
+  Seed { secret }
+}
+
+// Accepts only a secret that a new trial may have. `Trial.new` claims which those are.
+pub fn Seed.for_new_trial(secret: [u8]) -> Seed fails ShortSeed | LongSeed {
+  if secret.size > max_new_secret_size { fail LongSeed { limit: max_new_secret_size } }
+  if unpadded_size(secret) < min_new_unpadded_size { fail ShortSeed {} }
+  Seed(secret)
+}
 
 // A secret's size once the zeros at its end are dropped.
-pub fn unpadded_size(secret: [u8]) -> Int {
+fn unpadded_size(secret: [u8]) -> Int {
   last = secret.find_last_where(byte => byte != 0) else return 0
   last + 1
 }
+
+// Whether this seed is all of this secret.
+pub spec fn Seed.is_from(self, secret: [u8]) -> Bool { @secret == secret }
 
 pub data ShortSeed {}
 
 ShortSeed is Shown {
   fn text(self) -> Text {
-    "a seed needs at least {min_seed_size} bytes, and a new trial's needs at least "
+    "a seed needs at least {min_secret_size} bytes, and a new trial's needs at least "
       + "{min_new_unpadded_size} once the zero bytes at its end are dropped"
   }
 }
-
-// HMAC replaces a longer key with its SHA-256, so that hash would give the trial away. Only a new
-// trial is held to this, since one that's running can't change its secret.
-pub const max_new_seed_size = 64
 
 pub data LongSeed { limit: Int }
 
@@ -49,19 +80,6 @@ pub data Stream {
   // had seen their groups would know this one's.
   namesakes: Int = 0,
 }
-
-pub type Seed { secret: List<u8> } where secret.size >= min_seed_size
-
-pub fn Seed.new(secret: [u8]) -> Seed fails ShortSeed {
-  claim fails == (secret.size < 16)
-  claim if succeeds { result.is_from(secret) }
-
-  if secret.size < min_seed_size { fail ShortSeed {} }
-  Seed { secret }
-}
-
-// Whether this seed is all of this secret.
-pub spec fn Seed.is_from(self, secret: [u8]) -> Bool { @secret == secret }
 
 // Draws a number below limit, for the stream's block or place that has this number.
 //

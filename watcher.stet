@@ -1,6 +1,6 @@
 // Replays a category's assignments to a watcher who guesses each one before it's made.
 //
-// The watcher knows the plan and the earlier assignments, but not the seed or where blocks end.
+// The watcher knows the plan and the earlier assignments, but not the secret or where blocks end.
 // Earlier blocks all have the exact ratio, so the only unknown that matters is the round with which
 // the current block ends. The watcher keeps a probability for each such round, updates them by
 // Bayes' rule, and guesses the likeliest group. No other way of guessing does better on average.
