@@ -1,0 +1,152 @@
+// What a trial holds, and the claims that every call has to keep true.
+
+part of blocks
+
+// Inside a trial, a category is known by its index in the plan.
+type Entry { assignment: Assignment, category: Int, place: Place }
+
+// A trial is `unique` because a copy would deal the same places again, and what was assigned on it
+// would never be recorded. Stet would otherwise make one unasked, such as for a getter's result.
+pub unique type Trial {
+  // The plan that's now in force.
+  pub readonly plan: Plan,
+  pub readonly starting_plan: Plan,
+  // In the order that they were made.
+  pub readonly amendments: List<Amendment>,
+  seed: Seed,
+  design: Design,
+  // Each category's index, by its name in the plan in force.
+  indexes: Map<Text, Int>,
+  // By category.
+  dealers: List<Dealer>,
+  // How many categories began with each name.
+  first_names: Map<Text, Int>,
+  // The categories that take no new subjects for now.
+  closed: Set<Int>,
+  // By subject, in order of arrival.
+  entries: Map<Text, Entry>,
+  // The earliest subject with each folded id, so that finding an alike one takes no search.
+  earliest: Map<Text, Text>,
+  // Who has left, and how many from each category and group. Dealing never looks at these.
+  withdrawn: Set<Text>,
+  withdrawn_counts: Map<(Int, Int), Int>,
+}
+  claim every subject in @withdrawn { @entries.has(subject) }
+  claim @design.follows(@plan) and @plan.has_distinct_names()
+  claim every name: Text { @indexes.has(name) == @plan.categories.has(name) }
+  claim every name, category in @indexes { @plan.categories.get(category) == name }
+  claim every category, name in @plan.categories { @indexes.get(name) == category }
+  claim @dealers.size == @plan.categories.size
+  claim every dealer in @dealers {
+    dealer.ratio == @design.ratio and dealer.latest_rounds() <= @design.most_rounds
+  }
+
+  // The plan in force is the starting plan, as amended.
+  claim @plan.groups == @starting_plan.groups
+  claim @plan.categories == categories_after(@starting_plan, @amendments)
+  claim @plan.block_sizes == sizes_after(@starting_plan, @amendments)
+  claim @design.size_lists == size_lists_after(@starting_plan, @amendments)
+  claim every category in @closed { 0 <= category < @dealers.size }
+  claim every name: Text {
+    is_open_after(name, @starting_plan, @amendments)
+      == (@indexes.has(name) and not @is_closed(name))
+  }
+
+  claim every at, made in @amendments {
+    made.number == at + 1 and made.after_subjects <= @entries.size
+  }
+
+  // A category's subjects have just the places that were dealt for it, in the same order.
+  claim every category, dealer in @dealers {
+    places_in(@entries.values(), category) == dealer.places
+  }
+  claim @dealers.sum(dealer => dealer.places.size) == @entries.size
+
+  // A category draws from the name that it began with, and the number before it that did too.
+  claim @dealers.map(dealer => dealer.stream.first_name)
+    == first_names_after(@starting_plan, @amendments)
+  claim every category, dealer in @dealers {
+    dealer.stream.namesakes == first_names_after(@starting_plan, @amendments)[..category]
+      .count(name => name == dealer.stream.first_name)
+  }
+
+  claim every name: Text {
+    (@first_names.get(name) else 0)
+      == first_names_after(@starting_plan, @amendments).count(other => other == name)
+  }
+
+  // No two categories share their draws.
+  claim every a in 0..@dealers.size, b in 0..a { @dealers[a].stream != @dealers[b].stream }
+
+  // Every place can be worked out again from the starting plan, the amendments and the seed.
+  claim every dealer in @dealers { dealer.is_drawn_from(@seed) }
+  claim every _, entry in @entries {
+    0 <= entry.category < @dealers.size
+      and @design.size_lists.get(entry.place.size_list) is some(sizes)
+      and sizes == sizes_after(@starting_plan, made_before(entry.assignment.number, @amendments))
+      and if entry.place.position == 1 {
+        has_drawn_size(entry.place, sizes, @dealers[entry.category].stream, @seed)
+      }
+  }
+
+  // Each subject was told the group that its place is for.
+  claim every subject, entry in @entries {
+    entry.assignment.subject == subject
+      and 0 <= entry.place.group < @plan.groups.size
+      and entry.assignment.group == @plan.groups[entry.place.group].name
+  }
+
+  // Each subject was told the name that its category had when it arrived.
+  claim every _, entry in @entries {
+    category_at(entry.assignment.number, entry.assignment.category, @starting_plan, @amendments)
+      == entry.category
+  }
+
+  // Each subject's category was open when it arrived.
+  claim every _, entry in @entries {
+    is_open_after(
+      entry.assignment.category,
+      @starting_plan,
+      made_before(entry.assignment.number, @amendments),
+    )
+  }
+
+  // Arrivals are numbered from 1, in order.
+  claim every at, entry in @entries.values() { entry.assignment.number == at + 1 }
+
+  // `earliest` covers every subject, and names only subjects.
+  claim every key, subject in @earliest { @entries.has(subject) and ids.folded(subject) == key }
+  claim every subject, entry in @entries {
+    @earliest.get(ids.folded(subject)) is some(first)
+      and @entries.get(first) is some(first_entry)
+      and first_entry.assignment.number <= entry.assignment.number
+  }
+
+  // The counts of those who left are those of the subjects who left, by category and in all.
+  claim every category: Int, group: Int {
+    (@withdrawn_counts.get((category, group)) else 0)
+      == withdrawn_from(@entries.values(), @withdrawn, category, group)
+  }
+
+  claim every group: Int {
+    total_for(@withdrawn_counts.entry_list(), group)
+      == withdrawn_in_all(@entries.values(), @withdrawn, group)
+  }
+
+  // No call gives a place to a new subject whose id is alike to another on record. This is about
+  // calls, and not every trial, since a restored record may have alike ids already.
+  claim every pub method {
+    every subject, _ in @entries, other, _ in @entries {
+      if other != subject and are_alike(subject, other) { (old @entries).has(subject) }
+    }
+  }
+
+  // No call changes anyone's assignment or place, the starting plan or an earlier amendment.
+  claim every pub method {
+    (old @entries).values().is_prefix_of(@entries.values())
+      and @starting_plan == old @starting_plan
+      and (old @amendments).is_prefix_of(@amendments)
+  }
+
+  // The stated bound never falls.
+  claim every pub method { @design.most_rounds >= old @design.most_rounds }
