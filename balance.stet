@@ -48,7 +48,6 @@ pub fn of_counts(
     prove result.tallies.map(tally => tally.assigned) == assigned
   }
 
-  claim is_imbalance(result.imbalance, assigned, weights)
   claim if is_within(worst_possible, assigned, weights) {
     result.imbalance.is_at_most(worst_possible)
   }

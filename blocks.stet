@@ -28,7 +28,7 @@ import ./dealer { Dealer, Outcome, Place, comes_next, has_drawn_size, in_block }
 import ./design { Design, Ratio }
 import ./fraction
 import ./ids { are_alike }
-import ./imbalance { bound_widens, bounds_add, is_imbalance, is_within }
+import ./imbalance { bound_widens, bounds_add, is_within }
 import ./record
 import ./seed { Seed, Stream }
 import ./watcher

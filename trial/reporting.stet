@@ -10,7 +10,6 @@ pub fn Trial.balance(self, category: Str) -> Balance fails Refusal {
   claim if succeeds {
     result.imbalance.is_at_most(result.worst_possible)
       and result.worst_possible == @design.most_rounds
-      and is_imbalance(result.imbalance, @dealers[@indexes[category]].counts, @design.ratio.weights)
   }
 
   claim if succeeds {

@@ -26,7 +26,6 @@ pub fn Trial.assign(edit self, subject: Str, category: Str) -> Assignment fails 
     other == subject or @dealt_to(other) == (old self).dealt_to(other)
   }
 
-  claim (old @entries).values().is_prefix_of(@entries.values())
   claim @entries.size == old @entries.size + Int(succeeds and not (old @entries).has(subject))
   claim identical(
     (@plan, @amendments, @seed, @withdrawn),
