@@ -7,11 +7,11 @@ import ./record { Trace }
 // The traces of the category at this index, under whichever name they came.
 pub spec fn traces_in(
   traces: [Trace],
-  category: Int,
+  index: Int,
   start: Plan,
   amendments: [Amendment],
 ) -> [Trace] {
-  traces.filter(each => category_at(each.number, each.category, start, amendments) == category)
+  traces.filter(each => category_at(each.number, each.category, start, amendments) == index)
 }
 
 // Whether each block begins with one of the sizes that were then in force.

@@ -30,14 +30,14 @@ pub fn assign_under_both_names(
   edit one: Trial,
   edit other: Trial,
   subject: Str,
-  category: Int,
+  index: Int,
 ) -> Bool {
   proved require one.same_but_for_names(other)
-  proved require 0 <= category < one.plan.categories.size
+  proved require 0 <= index < one.plan.categories.size
   claim result and one.same_but_for_names(other)
 
-  first = some(one.assign(subject, one.plan.categories[category]).group) catch _ { none }
-  second = some(other.assign(subject, other.plan.categories[category]).group) catch _ { none }
+  first = some(one.assign(subject, one.plan.categories[index]).group) catch _ { none }
+  second = some(other.assign(subject, other.plan.categories[index]).group) catch _ { none }
   prove (first is none) == (second is none)
   prove one.deals_like(other)
   prove one.agrees_about(subject, other)
@@ -86,7 +86,7 @@ pub fn amend_under_both_names(
 // Nor can a rename change a figure in any report.
 pub proof fn reports_ignore_names(one: Trial, other: Trial, name: Text, other_name: Text) {
   require one.same_but_for_names(other)
-  require one.index_of(name) is some(category) and other.index_of(other_name) == category
+  require one.index_of(name) is some(index) and other.index_of(other_name) == index
   claim one.balance(name) == other.balance(other_name)
   claim if one.guessability(name) returns score
       and other.guessability(other_name) returns other_score {
@@ -102,18 +102,12 @@ pub proof fn overall_reports_ignore_names(one: Trial, other: Trial) {
 
 // A category that asks about an id is told its own name only if the id is in it, and no amendment
 // changes which category that is. So a rename can't pass one site's subject off as another's.
-pub fn amend_and_look_up(
-  edit trial: Trial,
-  change: Change,
-  reason: Str,
-  subject: Str,
-  category: Int,
-) {
-  proved require 0 <= category < trial.plan.categories.size
-  proved require trial.category_of(subject) == trial.plan.categories[category]
-  claim category < trial.plan.categories.size
+pub fn amend_and_look_up(edit trial: Trial, change: Change, reason: Str, subject: Str, index: Int) {
+  proved require 0 <= index < trial.plan.categories.size
+  proved require trial.category_of(subject) == trial.plan.categories[index]
+  claim index < trial.plan.categories.size
   claim every at, name in trial.plan.categories {
-    (trial.category_of(subject) == name) == (at == category)
+    (trial.category_of(subject) == name) == (at == index)
   }
 
   _ = trial.amend(change, reason)

@@ -1,8 +1,8 @@
 part of blocks
 
-proof fn one_more_entry(entries: [Entry], entry: Entry, category: Int) {
-  claim places_in(entries + [entry], category)
-    == places_in(entries, category) + if entry.category == category { [entry.place] } else { [] }
+proof fn one_more_entry(entries: [Entry], entry: Entry, index: Int) {
+  claim places_in(entries + [entry], index)
+    == places_in(entries, index) + if entry.category_index == index { [entry.place] } else { [] }
 }
 
 // Whether these traces show these places, one for one.
@@ -19,10 +19,10 @@ spec fn shows_place(shown: Trace, place: Place, plan: Plan) -> Bool {
 }
 
 // A category's traces show its dealer's places, so the dealer's rules carry over to them.
-proof fn traces_keep_block_rules(trial: Trial, traces: [Trace], category: Int) {
-  spec run = traces_in(traces, category, trial.starting_plan, trial.amendments)
+proof fn traces_keep_block_rules(trial: Trial, traces: [Trace], index: Int) {
+  spec run = traces_in(traces, index, trial.starting_plan, trial.amendments)
 
-  require 0 <= category < trial.plan.categories.size, traces.size == trial.entries.size
+  require 0 <= index < trial.plan.categories.size, traces.size == trial.entries.size
   require every at, entry in trial.entries.values() { is_trace_of(traces[at], entry) }
 
   claim fills_blocks_in_order(run)
@@ -32,36 +32,32 @@ proof fn traces_keep_block_rules(trial: Trial, traces: [Trace], category: Int) {
     traces,
     trial.entries.values(),
     trial.plan,
-    category,
+    index,
     trial.starting_plan,
     trial.amendments,
   )
-  ratio_carries_over(run, trial.dealers[category], trial.plan)
+  ratio_carries_over(run, trial.dealers[index], trial.plan)
 }
 
 proof fn category_shows_its_places(
   traces: [Trace],
   entries: [Entry],
   plan: Plan,
-  category: Int,
+  index: Int,
   start: Plan,
   amendments: [Amendment],
 ) {
   require traces.size == entries.size
   require every at, entry in entries {
-    category_at(traces[at].number, traces[at].category, start, amendments) == entry.category
+    category_at(traces[at].number, traces[at].category, start, amendments) == entry.category_index
       and shows_place(traces[at], entry.place, plan)
   }
 
-  claim shows_places(
-    traces_in(traces, category, start, amendments),
-    places_in(entries, category),
-    plan,
-  )
+  claim shows_places(traces_in(traces, index, start, amendments), places_in(entries, index), plan)
 
   if entries.size > 0 {
     last = entries.size - 1
-    category_shows_its_places(traces[..last], entries[..last], plan, category, start, amendments)
+    category_shows_its_places(traces[..last], entries[..last], plan, index, start, amendments)
   }
 }
 
@@ -129,10 +125,10 @@ proof fn one_more_leaves(trial: Trial, subject: Text, after: Set<Text>) {
 
   spec entries = trial.entries.values()
   spec leaver = trial.entries[subject]
-  claim every category: Int, group: Int {
-    withdrawn_from(entries, after, category, group)
-      == withdrawn_from(entries, trial.withdrawn, category, group)
-        + Int(category == leaver.category and group == leaver.place.group)
+  claim every index: Int, group: Int {
+    withdrawn_from(entries, after, index, group)
+      == withdrawn_from(entries, trial.withdrawn, index, group)
+        + Int(index == leaver.category_index and group == leaver.place.group)
   }
 
   claim every group: Int {
@@ -146,7 +142,7 @@ proof fn one_more_leaves(trial: Trial, subject: Text, after: Set<Text>) {
 
 // How many a group has been assigned in the plan's first few categories.
 spec fn assigned_among(entries: [Entry], categories: Int, group: Int) -> Int {
-  entries.count(entry => entry.place.group == group and 0 <= entry.category < categories)
+  entries.count(entry => entry.place.group == group and 0 <= entry.category_index < categories)
 }
 
 proof fn one_more_category(entries: [Entry], at: Int) {

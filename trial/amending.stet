@@ -18,7 +18,7 @@ pub fn Trial.amend(edit self, change: Change, reason: Str) -> Amendment fails Am
   }
 
   claim identical((@seed, @entries, @withdrawn), old (@seed, @entries, @withdrawn))
-  claim every category, dealer in old @dealers { identical(@dealers[category], dealer) }
+  claim every index, dealer in old @dealers { identical(@dealers[index], dealer) }
   claim if succeeds and change is :rename_category(from, to) {
     @same_but_for_names(old self) and @index_of(to) == (old self).index_of(from)
   }
@@ -35,12 +35,12 @@ pub fn Trial.amend(edit self, change: Change, reason: Str) -> Amendment fails Am
       @first_names.increment(name)
     }
     :close_category(name) => {
-      category = @indexes.get(name) else fail :unknown_category(name)
-      if not @closed.add(category) { fail :already_closed(name) }
+      index = @indexes.get(name) else fail :unknown_category(name)
+      if not @closed.add(index) { fail :already_closed(name) }
     }
     :reopen_category(name) => {
-      category = @indexes.get(name) else fail :unknown_category(name)
-      if not @closed.swap_remove(category) { fail :already_open(name) }
+      index = @indexes.get(name) else fail :unknown_category(name)
+      if not @closed.swap_remove(index) { fail :already_open(name) }
     }
     :set_block_sizes(sizes) => {
       if sizes == @plan.block_sizes { fail :same_block_sizes }
@@ -48,12 +48,12 @@ pub fn Trial.amend(edit self, change: Change, reason: Str) -> Amendment fails Am
       @plan.block_sizes = sizes
     }
     :rename_category(from, to) => {
-      category = @indexes.get(from) else fail :unknown_category(from)
+      index = @indexes.get(from) else fail :unknown_category(from)
       if to.is_blank() { fail :blank_category }
       if @indexes.has(to) { fail :existing_category(to) }
       @indexes.swap_remove(from)
-      @indexes[to] = category
-      @plan.categories[category] = to
+      @indexes[to] = index
+      @plan.categories[index] = to
     }
   }
 

@@ -131,16 +131,16 @@ pub fn Trial.traces(self) -> List<Trace> {
 
   // The block rules hold of what an auditor is shown.
   claim every listed in result {
-    category_at(listed.number, listed.category, @starting_plan, @amendments) is some(category)
-      and 0 <= category < @plan.categories.size
+    category_at(listed.number, listed.category, @starting_plan, @amendments) is some(index)
+      and 0 <= index < @plan.categories.size
   }
 
   claim begins_allowed_blocks(result, @starting_plan, @amendments)
-  claim every category in 0..@plan.categories.size {
-    fills_blocks_in_order(traces_in(result, category, @starting_plan, @amendments))
-      and has_exact_ratio(traces_in(result, category, @starting_plan, @amendments), @plan)
+  claim every index in 0..@plan.categories.size {
+    fills_blocks_in_order(traces_in(result, index, @starting_plan, @amendments))
+      and has_exact_ratio(traces_in(result, index, @starting_plan, @amendments), @plan)
   } by {
-    traces_keep_block_rules(self, result, category)
+    traces_keep_block_rules(self, result, index)
   }
 
   @entries.map((_, entry) => @traced(entry))

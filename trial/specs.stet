@@ -3,14 +3,14 @@
 
 part of blocks
 
-spec fn places_in(entries: [Entry], category: Int) -> [Place] {
-  entries.filter(entry => entry.category == category).map(entry => entry.place)
+spec fn places_in(entries: [Entry], index: Int) -> [Place] {
+  entries.filter(entry => entry.category_index == index).map(entry => entry.place)
 }
 
 // A subject's category and place.
 spec fn Trial.dealt_to(self, subject: Text) -> (Int, Place)? {
   entry = try @entries.get(subject)
-  (entry.category, entry.place)
+  (entry.category_index, entry.place)
 }
 
 spec fn Trial.is_earliest_alike(self, named: Text, subject: Str) -> Bool {
@@ -19,9 +19,9 @@ spec fn Trial.is_earliest_alike(self, named: Text, subject: Str) -> Bool {
   }
 }
 
-spec fn withdrawn_from(entries: [Entry], withdrawn: Set<Text>, category: Int, group: Int) -> Int {
+spec fn withdrawn_from(entries: [Entry], withdrawn: Set<Text>, index: Int, group: Int) -> Int {
   entries.count(
-    entry => entry.category == category
+    entry => entry.category_index == index
       and entry.place.group == group
       and withdrawn.has(entry.assignment.subject)
   )
@@ -36,7 +36,7 @@ spec fn total_for(counts: [MapEntry<(Int, Int), Int>], group: Int) -> Int {
 }
 
 spec fn Trial.is_closed(self, name: Str) -> Bool {
-  @indexes.get(name) is some(category) and @closed.has(category)
+  @indexes.get(name) is some(index) and @closed.has(index)
 }
 
 spec fn Trial.allows(self, change: Change) -> Bool {

@@ -33,8 +33,8 @@ fn Trial.empty(take plan: Plan, take design: Design, take seed: Seed) -> Trial {
   claim result.seed == old seed
 
   var indexes = Map<Text, Int>(), first_names = Map<Text, Int>()
-  for category, name in plan.categories {
-    indexes[name] = category
+  for index, name in plan.categories {
+    indexes[name] = index
     first_names[name] = 1
   }
 

@@ -2,8 +2,9 @@
 
 part of blocks
 
-// Inside a trial, a category is known by its index in the plan.
-type Entry { assignment: Assignment, category: Int, place: Place }
+// Inside a trial, a category is known by its index in the plan, since a rename doesn't change that.
+// So a `category` that's text is always a name, and a number is always called an index.
+type Entry { assignment: Assignment, category_index: Int, place: Place }
 
 // A trial is `unique` because a copy would deal the same places again, and what was assigned on it
 // would never be recorded. Stet would otherwise make one unasked, such as for a getter's result.
@@ -34,8 +35,8 @@ pub unique type Trial {
   claim every subject in @withdrawn { @entries.has(subject) }
   claim @design.follows(@plan) and @plan.has_distinct_names()
   claim every name: Text { @indexes.has(name) == @plan.categories.has(name) }
-  claim every name, category in @indexes { @plan.categories.get(category) == name }
-  claim every category, name in @plan.categories { @indexes.get(name) == category }
+  claim every name, index in @indexes { @plan.categories.get(index) == name }
+  claim every index, name in @plan.categories { @indexes.get(name) == index }
   claim @dealers.size == @plan.categories.size
   claim every dealer in @dealers {
     dealer.ratio == @design.ratio and dealer.latest_rounds() <= @design.most_rounds
@@ -46,7 +47,7 @@ pub unique type Trial {
   claim @plan.categories == categories_after(@starting_plan, @amendments)
   claim @plan.block_sizes == sizes_after(@starting_plan, @amendments)
   claim @design.size_lists == size_lists_after(@starting_plan, @amendments)
-  claim every category in @closed { 0 <= category < @dealers.size }
+  claim every index in @closed { 0 <= index < @dealers.size }
   claim every name: Text {
     is_open_after(name, @starting_plan, @amendments)
       == (@indexes.has(name) and not @is_closed(name))
@@ -57,16 +58,14 @@ pub unique type Trial {
   }
 
   // A category's subjects have just the places that were dealt for it, in the same order.
-  claim every category, dealer in @dealers {
-    places_in(@entries.values(), category) == dealer.places
-  }
+  claim every index, dealer in @dealers { places_in(@entries.values(), index) == dealer.places }
   claim @dealers.sum(dealer => dealer.places.size) == @entries.size
 
   // A category draws from the name that it began with, and the number before it that did too.
   claim @dealers.map(dealer => dealer.stream.first_name)
     == first_names_after(@starting_plan, @amendments)
-  claim every category, dealer in @dealers {
-    dealer.stream.namesakes == first_names_after(@starting_plan, @amendments)[..category]
+  claim every index, dealer in @dealers {
+    dealer.stream.namesakes == first_names_after(@starting_plan, @amendments)[..index]
       .count(name => name == dealer.stream.first_name)
   }
 
@@ -81,11 +80,11 @@ pub unique type Trial {
   // Every place can be worked out again from the starting plan, the amendments and the seed.
   claim every dealer in @dealers { dealer.is_drawn_from(@seed) }
   claim every _, entry in @entries {
-    0 <= entry.category < @dealers.size
+    0 <= entry.category_index < @dealers.size
       and @design.size_lists.get(entry.place.size_list) is some(sizes)
       and sizes == sizes_after(@starting_plan, made_before(entry.assignment.number, @amendments))
       and if entry.place.position == 1 {
-        has_drawn_size(entry.place, sizes, @dealers[entry.category].stream, @seed)
+        has_drawn_size(entry.place, sizes, @dealers[entry.category_index].stream, @seed)
       }
   }
 
@@ -99,7 +98,7 @@ pub unique type Trial {
   // Each subject was told the name that its category had when it arrived.
   claim every _, entry in @entries {
     category_at(entry.assignment.number, entry.assignment.category, @starting_plan, @amendments)
-      == entry.category
+      == entry.category_index
   }
 
   // Each subject's category was open when it arrived.
@@ -123,9 +122,9 @@ pub unique type Trial {
   }
 
   // The counts of those who left are those of the subjects who left, by category and in all.
-  claim every category: Int, group: Int {
-    (@withdrawn_counts.get((category, group)) else 0)
-      == withdrawn_from(@entries.values(), @withdrawn, category, group)
+  claim every index: Int, group: Int {
+    (@withdrawn_counts.get((index, group)) else 0)
+      == withdrawn_from(@entries.values(), @withdrawn, index, group)
   }
 
   claim every group: Int {

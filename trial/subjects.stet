@@ -34,7 +34,7 @@ pub fn Trial.assign(edit self, subject: Str, category: Str) -> Assignment fails 
 
   // A new subject's place is up to its category's dealer, which doesn't know the name in force.
   claim if succeeds and not (old @entries).has(subject) {
-    @entries[subject].category == @indexes[category]
+    @entries[subject].category_index == @indexes[category]
       and @dealers[@indexes[category]].places.last() == @entries[subject].place
       and @dealers.size == old @dealers.size
       and every index, dealer in old @dealers {
@@ -60,7 +60,7 @@ fn Trial.give_place(edit self, subject: Str, category: Str) -> Assignment fails 
   place = @dealers[index].deal(@design, @seed)
   group = @plan.groups[place.group].name
   assignment = Assignment { number: @entries.size + 1, subject, category, group }
-  @entries[subject] = Entry { assignment, category: index, place }
+  @entries[subject] = Entry { assignment, category_index: index, place }
   _ = @earliest.get_or_insert(ids.folded(subject), subject)
   proof all_are_made_before(assignment.number, @amendments)
   spec entry = @entries[subject]
@@ -90,15 +90,15 @@ pub fn Trial.find(self, subject: Str) -> Assignment? {
 // show that, since it keeps the name that it was made under.
 pub fn Trial.category_of(self, subject: Str) -> Text? {
   claim if @find(subject) is some(told) {
-    category_at(told.number, told.category, @starting_plan, @amendments) is some(category)
+    category_at(told.number, told.category, @starting_plan, @amendments) is some(index)
       and result is some(name)
-      and categories_after(@starting_plan, @amendments).get(category) == name
+      and categories_after(@starting_plan, @amendments).get(index) == name
   } else {
     result is none
   }
 
   entry = try @entries.get(subject)
-  @plan.categories[entry.category]
+  @plan.categories[entry.category_index]
 }
 
 // Returns every assignment, in order of arrival.
@@ -125,7 +125,7 @@ pub fn Trial.withdraw(edit self, subject: Str) fails Refusal {
 
   entry = @entries.get(subject) else fail :unknown_subject(subject)
   if @withdrawn.add(subject) {
-    @withdrawn_counts.increment((entry.category, entry.place.group))
+    @withdrawn_counts.increment((entry.category_index, entry.place.group))
     proof one_more_leaves(old self, subject, @withdrawn)
   }
 }
