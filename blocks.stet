@@ -24,13 +24,14 @@ import ./amendment {
 }
 import ./audit { begins_allowed_blocks, fills_blocks_in_order, has_exact_ratio, traces_in }
 import ./balance
+import ./categories { Categories }
 import ./dealer { Dealer, Outcome, Place, comes_next, has_drawn_size, in_block }
 import ./design { Design, Ratio }
 import ./fraction
 import ./ids { are_alike }
 import ./imbalance { bound_widens, bounds_add, is_within }
 import ./record
-import ./seed { Seed, Stream }
+import ./seed { Seed }
 import ./watcher
 
 pub type Plan = design.Plan

@@ -174,7 +174,10 @@ fn check_names(plan: Plan) fails PlanError {
   claim if succeeds { plan.has_distinct_names() }
 
   group_names = plan.groups.map(group => group.name)
-  if (group_names + plan.categories).any(name => name.is_blank()) { fail :blank_name }
+  if group_names.any(name => name.is_blank()) or plan.categories.any(name => name.is_blank()) {
+    fail :blank_name
+  }
+
   if first_repeat(group_names) is some(name) { fail :repeated_group(name) }
   if first_repeat(plan.categories) is some(name) { fail :repeated_category(name) }
 }

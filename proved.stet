@@ -73,7 +73,6 @@ pub fn amend_under_both_names(
 
   claim if succeeds { one.same_but_for_names(other) }
 
-  proof maps_go_by_entries()
   _ = one.amend(change, reason)
   _ = other.amend(other_change, reason)
   prove if change is :add_category(_) { one.same_but_for_names(other) }

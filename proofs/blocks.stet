@@ -36,7 +36,7 @@ proof fn traces_keep_block_rules(trial: Trial, traces: [Trace], index: Int) {
     trial.starting_plan,
     trial.amendments,
   )
-  ratio_carries_over(run, trial.dealers[index], trial.plan)
+  ratio_carries_over(run, trial.categories.all[index].dealer, trial.plan)
 }
 
 proof fn category_shows_its_places(
@@ -157,7 +157,7 @@ proof fn one_more_category(entries: [Entry], at: Int) {
 proof fn categories_cover_everyone(trial: Trial) {
   spec entries = trial.entries.values()
   claim every group: Int {
-    assigned_among(entries, trial.dealers.size, group)
+    assigned_among(entries, trial.categories.all.size, group)
       == entries.count(entry => entry.place.group == group)
   }
 }

@@ -18,7 +18,10 @@ pub fn Trial.amend(edit self, change: Change, reason: Str) -> Amendment fails Am
   }
 
   claim identical((@seed, @entries, @withdrawn), old (@seed, @entries, @withdrawn))
-  claim every index, dealer in old @dealers { identical(@dealers[index], dealer) }
+  claim every index, before in old @categories.all {
+    identical(@categories.all[index].dealer, before.dealer)
+  }
+
   claim if succeeds and change is :rename_category(from, to) {
     @same_but_for_names(old self) and @index_of(to) == (old self).index_of(from)
   }
@@ -26,21 +29,19 @@ pub fn Trial.amend(edit self, change: Change, reason: Str) -> Amendment fails Am
   if reason.is_blank() { fail :blank_reason }
   match change {
     :add_category(name) => {
-      if name.is_blank() { fail :blank_category }
-      if @indexes.has(name) { fail :existing_category(name) }
-      @indexes[name] = @plan.categories.size
-      @plan.categories.push(name)
-      stream = Stream { first_name: name, namesakes: @first_names.get(name) else 0 }
-      @dealers.push(Dealer(@design.ratio, stream))
-      @first_names.increment(name)
+      @check_new_name(name)
+      prove places_in(@entries.values(), @categories.all.size).size == 0
+      @categories.add(name, @design.ratio, edit @plan.categories)
     }
     :close_category(name) => {
-      index = @indexes.get(name) else fail :unknown_category(name)
-      if not @closed.add(index) { fail :already_closed(name) }
+      index = @categories.index_of(name) else fail :unknown_category(name)
+      if not @categories.all[index].is_open { fail :already_closed(name) }
+      @categories.set_open(index, false)
     }
     :reopen_category(name) => {
-      index = @indexes.get(name) else fail :unknown_category(name)
-      if not @closed.swap_remove(index) { fail :already_open(name) }
+      index = @categories.index_of(name) else fail :unknown_category(name)
+      if @categories.all[index].is_open { fail :already_open(name) }
+      @categories.set_open(index, true)
     }
     :set_block_sizes(sizes) => {
       if sizes == @plan.block_sizes { fail :same_block_sizes }
@@ -48,18 +49,20 @@ pub fn Trial.amend(edit self, change: Change, reason: Str) -> Amendment fails Am
       @plan.block_sizes = sizes
     }
     :rename_category(from, to) => {
-      index = @indexes.get(from) else fail :unknown_category(from)
-      if to.is_blank() { fail :blank_category }
-      if @indexes.has(to) { fail :existing_category(to) }
-      @indexes.swap_remove(from)
-      @indexes[to] = index
-      @plan.categories[index] = to
+      index = @categories.index_of(from) else fail :unknown_category(from)
+      @check_new_name(to)
+      @categories.rename(index, to, edit @plan.categories)
     }
   }
 
   made = Amendment { number: @amendments.size + 1, change, reason, after_subjects: @entries.size }
   @amendments.push(made)
   made
+}
+
+fn Trial.check_new_name(self, name: Str) fails AmendmentRefusal {
+  if name.is_blank() { fail :blank_category }
+  if @categories.index_of(name) is not none { fail :existing_category(name) }
 }
 
 // Returns whether a category takes new subjects.
@@ -69,6 +72,6 @@ pub fn Trial.is_open(self, category: Str) -> Bool fails Refusal {
     result == is_open_after(category, @starting_plan, @amendments)
   }
 
-  index = @indexes.get(category) else fail :unknown_category(category)
-  not @closed.has(index)
+  index = @categories.index_of(category) else fail :unknown_category(category)
+  @categories.all[index].is_open
 }

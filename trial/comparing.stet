@@ -6,8 +6,7 @@ part of blocks
 pub spec fn Trial.same_but_for_withdrawals(self, other: Trial) -> Bool {
   identical((@plan, @seed, @design), (other.plan, other.seed, other.design))
     and identical((@starting_plan, @amendments), (other.starting_plan, other.amendments))
-    and identical((@indexes, @dealers), (other.indexes, other.dealers))
-    and identical((@first_names, @closed), (other.first_names, other.closed))
+    and identical(@categories, other.categories)
     and identical(@entries, other.entries)
     and identical(@earliest, other.earliest)
 }
@@ -15,7 +14,7 @@ pub spec fn Trial.same_but_for_withdrawals(self, other: Trial) -> Bool {
 // Whether two trials differ only in what their categories are called, and were called.
 pub spec fn Trial.same_but_for_names(self, other: Trial) -> Bool {
   @deals_like(other)
-    and identical((@first_names, @closed), (other.first_names, other.closed))
+    and @categories.same_but_for_names(other.categories)
     and identical(@earliest, other.earliest)
     and identical((@withdrawn, @withdrawn_counts), (other.withdrawn, other.withdrawn_counts))
     and every subject: Text { @agrees_about(subject, other) }
@@ -23,11 +22,14 @@ pub spec fn Trial.same_but_for_names(self, other: Trial) -> Bool {
 
 pub spec fn Trial.deals_like(self, other: Trial) -> Bool {
   identical((@plan.groups, @seed, @design), (other.plan.groups, other.seed, other.design))
-    and identical(@dealers, other.dealers)
+    and @categories.all.size == other.categories.all.size
+    and every index, category in @categories.all {
+      identical(category.dealer, other.categories.all[index].dealer)
+    }
 }
 
 pub spec fn Trial.agrees_about(self, subject: Text, other: Trial) -> Bool {
   @dealt_to(subject) == other.dealt_to(subject)
 }
 
-pub spec fn Trial.index_of(self, name: Str) -> Int? { @indexes.get(name) }
+pub spec fn Trial.index_of(self, name: Str) -> Int? { @categories.index_of(name) }

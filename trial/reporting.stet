@@ -13,18 +13,17 @@ pub fn Trial.balance(self, category: Str) -> Balance fails Refusal {
   }
 
   claim if succeeds {
-    every group, tally in result.tallies {
+    @categories.index_of(category) is some(index) and every group, tally in result.tallies {
       tally.group == @plan.groups[group].name
         and tally.assigned
-          == places_in(@entries.values(), @indexes[category]).count(place => place.group == group)
+          == places_in(@entries.values(), index).count(place => place.group == group)
         and tally.remaining
-          == tally.assigned
-            - withdrawn_from(@entries.values(), @withdrawn, @indexes[category], group)
+          == tally.assigned - withdrawn_from(@entries.values(), @withdrawn, index, group)
     }
   }
 
-  index = @indexes.get(category) else fail :unknown_category(category)
-  dealer = @dealers[index]
+  index = @categories.index_of(category) else fail :unknown_category(category)
+  dealer = @categories.all[index].dealer
   proof keeps_stated_bound(dealer, @design)
   withdrawn =
     List.filled_by(dealer.counts.size, group => @withdrawn_counts.get((index, group)) else 0)
@@ -46,7 +45,7 @@ pub fn Trial.overall_balance(self) -> Balance {
   }
 
   var assigned = List.filled(@plan.groups.size, 0)
-  for at, dealer in @dealers {
+  for at, category in @categories.all {
     invariant assigned.size == @plan.groups.size
     invariant is_within(@design.most_rounds * at, assigned, @design.ratio.weights)
     invariant every group, count in assigned {
@@ -54,7 +53,7 @@ pub fn Trial.overall_balance(self) -> Balance {
     }
 
     spec before = assigned
-    counts = dealer.counts
+    counts = category.dealer.counts
     assigned = List.filled_by(counts.size, group => assigned[group] + counts[group])
     proof bounds_add(
       @design.most_rounds * at,
@@ -70,7 +69,7 @@ pub fn Trial.overall_balance(self) -> Balance {
 
   proof categories_cover_everyone(self)
   withdrawn = totals_by_group(@withdrawn_counts, @plan.groups.size)
-  worst_possible = i128(@design.most_rounds) * @dealers.size
+  worst_possible = i128(@design.most_rounds) * @categories.all.size
   balance.of_counts(@plan.groups, @design.ratio.weights, assigned, withdrawn, worst_possible)
 }
 
@@ -89,13 +88,14 @@ fn totals_by_group(counts: Map<(Int, Int), Int>, groups: Size) -> List<Int> {
 pub fn Trial.guessability(self, category: Str) -> Guessability fails Refusal {
   claim fails == not @plan.categories.has(category)
   claim if succeeds {
-    result.assignments == places_in(@entries.values(), @indexes[category]).size
+    @categories.index_of(category) is some(index)
+      and result.assignments == places_in(@entries.values(), index).size
       and 0 <= result.certain <= result.assignments
       and watcher.is_heaviest_share(result.blind_rate, @design.ratio)
   }
 
-  index = @indexes.get(category) else fail :unknown_category(category)
-  watcher.score(@design, [@dealers[index].history()])
+  index = @categories.index_of(category) else fail :unknown_category(category)
+  watcher.score(@design, [@categories.all[index].dealer.history()])
 }
 
 // Reports the same for all categories together, for a watcher who knows each arrival's category.
@@ -103,7 +103,7 @@ pub fn Trial.overall_guessability(self) -> Guessability {
   claim result.assignments == @entries.size and 0 <= result.certain <= result.assignments
   claim watcher.is_heaviest_share(result.blind_rate, @design.ratio)
 
-  histories = @dealers.map(dealer => dealer.history())
+  histories = @categories.all.map(category => category.dealer.history())
   watcher.score(@design, histories)
 }
 

@@ -36,7 +36,7 @@ spec fn total_for(counts: [MapEntry<(Int, Int), Int>], group: Int) -> Int {
 }
 
 spec fn Trial.is_closed(self, name: Str) -> Bool {
-  @indexes.get(name) is some(index) and @closed.has(index)
+  @categories.index_of(name) is some(index) and not @categories.all[index].is_open
 }
 
 spec fn Trial.allows(self, change: Change) -> Bool {

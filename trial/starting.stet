@@ -32,22 +32,17 @@ fn Trial.empty(take plan: Plan, take design: Design, take seed: Seed) -> Trial {
   claim result.starting_plan == old plan and result.amendments.size == 0
   claim result.seed == old seed
 
-  var indexes = Map<Text, Int>(), first_names = Map<Text, Int>()
-  for index, name in plan.categories {
-    indexes[name] = index
-    first_names[name] = 1
-  }
+  var categories = Categories.with_room_for(plan.categories.size), names = List<Text>()
+  names.reserve(plan.categories.size)
+  for name in plan.categories { categories.add(name, design.ratio, edit names) }
 
   Trial {
-    plan,
+    plan: Plan { groups: plan.groups, block_sizes: plan.block_sizes, categories: names },
     starting_plan: plan,
     amendments: [],
     seed,
     design,
-    indexes,
-    dealers: plan.categories.map(name => Dealer(design.ratio, Stream { first_name: name })),
-    first_names,
-    closed: Set(),
+    categories,
     entries: Map(),
     earliest: Map(),
     withdrawn: Set(),

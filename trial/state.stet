@@ -2,8 +2,7 @@
 
 part of blocks
 
-// Inside a trial, a category is known by its index in the plan, since a rename doesn't change that.
-// So a `category` that's text is always a name, and a number is always called an index.
+// A subject's record. It has its category's index in the plan, since a rename doesn't change that.
 type Entry { assignment: Assignment, category_index: Int, place: Place }
 
 // A trial is `unique` because a copy would deal the same places again, and what was assigned on it
@@ -16,14 +15,7 @@ pub unique type Trial {
   pub readonly amendments: List<Amendment>,
   seed: Seed,
   design: Design,
-  // Each category's index, by its name in the plan in force.
-  indexes: Map<Text, Int>,
-  // By category.
-  dealers: List<Dealer>,
-  // How many categories began with each name.
-  first_names: Map<Text, Int>,
-  // The categories that take no new subjects for now.
-  closed: Set<Int>,
+  categories: Categories,
   // By subject, in order of arrival.
   entries: Map<Text, Entry>,
   // The earliest subject with each folded id, so that finding an alike one takes no search.
@@ -32,14 +24,12 @@ pub unique type Trial {
   withdrawn: Set<Text>,
   withdrawn_counts: Map<(Int, Int), Int>,
 }
-  claim every subject in @withdrawn { @entries.has(subject) }
+  // The design and the categories are those of the plan in force.
   claim @design.follows(@plan) and @plan.has_distinct_names()
-  claim every name: Text { @indexes.has(name) == @plan.categories.has(name) }
-  claim every name, index in @indexes { @plan.categories.get(index) == name }
-  claim every index, name in @plan.categories { @indexes.get(name) == index }
-  claim @dealers.size == @plan.categories.size
-  claim every dealer in @dealers {
-    dealer.ratio == @design.ratio and dealer.latest_rounds() <= @design.most_rounds
+  claim @categories.are_named(@plan.categories)
+  claim every category in @categories.all {
+    category.dealer.ratio == @design.ratio
+      and category.dealer.latest_rounds() <= @design.most_rounds
   }
 
   // The plan in force is the starting plan, as amended.
@@ -47,10 +37,9 @@ pub unique type Trial {
   claim @plan.categories == categories_after(@starting_plan, @amendments)
   claim @plan.block_sizes == sizes_after(@starting_plan, @amendments)
   claim @design.size_lists == size_lists_after(@starting_plan, @amendments)
-  claim every index in @closed { 0 <= index < @dealers.size }
+  claim @categories.first_names() == first_names_after(@starting_plan, @amendments)
   claim every name: Text {
-    is_open_after(name, @starting_plan, @amendments)
-      == (@indexes.has(name) and not @is_closed(name))
+    is_open_after(name, @starting_plan, @amendments) == @categories.is_open(name)
   }
 
   claim every at, made in @amendments {
@@ -58,33 +47,24 @@ pub unique type Trial {
   }
 
   // A category's subjects have just the places that were dealt for it, in the same order.
-  claim every index, dealer in @dealers { places_in(@entries.values(), index) == dealer.places }
-  claim @dealers.sum(dealer => dealer.places.size) == @entries.size
-
-  // A category draws from the name that it began with, and the number before it that did too.
-  claim @dealers.map(dealer => dealer.stream.first_name)
-    == first_names_after(@starting_plan, @amendments)
-  claim every index, dealer in @dealers {
-    dealer.stream.namesakes == first_names_after(@starting_plan, @amendments)[..index]
-      .count(name => name == dealer.stream.first_name)
+  claim every index, category in @categories.all {
+    places_in(@entries.values(), index) == category.dealer.places
   }
-
-  claim every name: Text {
-    (@first_names.get(name) else 0)
-      == first_names_after(@starting_plan, @amendments).count(other => other == name)
-  }
-
-  // No two categories share their draws.
-  claim every a in 0..@dealers.size, b in 0..a { @dealers[a].stream != @dealers[b].stream }
+  claim @categories.places_dealt() == @entries.size
 
   // Every place can be worked out again from the starting plan, the amendments and the seed.
-  claim every dealer in @dealers { dealer.is_drawn_from(@seed) }
+  claim every category in @categories.all { category.dealer.is_drawn_from(@seed) }
   claim every _, entry in @entries {
-    0 <= entry.category_index < @dealers.size
+    0 <= entry.category_index < @categories.all.size
       and @design.size_lists.get(entry.place.size_list) is some(sizes)
       and sizes == sizes_after(@starting_plan, made_before(entry.assignment.number, @amendments))
       and if entry.place.position == 1 {
-        has_drawn_size(entry.place, sizes, @dealers[entry.category_index].stream, @seed)
+        has_drawn_size(
+          entry.place,
+          sizes,
+          @categories.all[entry.category_index].dealer.stream,
+          @seed,
+        )
       }
   }
 
@@ -121,7 +101,8 @@ pub unique type Trial {
       and first_entry.assignment.number <= entry.assignment.number
   }
 
-  // The counts of those who left are those of the subjects who left, by category and in all.
+  // Only subjects on record have left, and the counts are those of them, by category and in all.
+  claim every subject in @withdrawn { @entries.has(subject) }
   claim every index: Int, group: Int {
     (@withdrawn_counts.get((index, group)) else 0)
       == withdrawn_from(@entries.values(), @withdrawn, index, group)

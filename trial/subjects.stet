@@ -34,13 +34,14 @@ pub fn Trial.assign(edit self, subject: Str, category: Str) -> Assignment fails 
 
   // A new subject's place is up to its category's dealer, which doesn't know the name in force.
   claim if succeeds and not (old @entries).has(subject) {
-    @entries[subject].category_index == @indexes[category]
-      and @dealers[@indexes[category]].places.last() == @entries[subject].place
-      and @dealers.size == old @dealers.size
-      and every index, dealer in old @dealers {
+    @categories.index_of(category) is some(index)
+      and @entries[subject].category_index == index
+      and @categories.all[index].dealer.places.last() == @entries[subject].place
+      and @categories.all.size == old @categories.all.size
+      and every at, before in old @categories.all {
         identical(
-          @dealers[index],
-          if index == @indexes[category] { dealer.after_dealing(@design, @seed) } else { dealer },
+          @categories.all[at].dealer,
+          if at == index { before.dealer.after_dealing(@design, @seed) } else { before.dealer },
         )
       }
   }
@@ -55,9 +56,9 @@ fn Trial.give_place(edit self, subject: Str, category: Str) -> Assignment fails 
   proved require not @entries.has(subject)
 
   if subject.is_blank() { fail :blank_subject }
-  index = @indexes.get(category) else fail :unknown_category(category)
-  if @closed.has(index) { fail :closed_category(category) }
-  place = @dealers[index].deal(@design, @seed)
+  index = @categories.index_of(category) else fail :unknown_category(category)
+  if not @categories.all[index].is_open { fail :closed_category(category) }
+  place = @categories.deal(index, @design, @seed)
   group = @plan.groups[place.group].name
   assignment = Assignment { number: @entries.size + 1, subject, category, group }
   @entries[subject] = Entry { assignment, category_index: index, place }
