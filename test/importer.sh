@@ -55,7 +55,8 @@ examples() {
 }
 
 first="P01 gets the *
-The imbalance is *, and can't pass 3"
+The imbalance is *, and can't pass 3
+The imbalance of those who remain is 0"
 
 expect_output "README.md's first example" "$(examples 1)" "$first"
 expect_output "README.md's examples" "$(examples)" "$first"'
