@@ -40,7 +40,6 @@ pub fn assign_under_both_names(
   second = some(other.assign(subject, other.plan.categories[index]).group) catch _ { none }
   prove (first is none) == (second is none)
   prove one.deals_like(other)
-  prove one.agrees_about(subject, other)
   prove every each: Text { one.agrees_about(each, other) }
   prove one.same_but_for_names(other)
   first == second and one.trace_of(subject).map(place_of) == other.trace_of(subject).map(place_of)

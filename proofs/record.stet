@@ -207,14 +207,8 @@ proof fn changes_differ(a: Change, b: Change) {
   }
 
   if a is :rename_category(from_a, to_a) and b is :rename_category(from_b, to_b) {
-    prove spelled_change(b)[7..] == named(from_b) + [' '] + to_b.bytes
-
     // The old name's length says where the new one starts.
     name_ends(from_a, from_b, ' ', to_a, to_b)
-  }
-
-  if a is :rename_category(_, _) {
-    prove opens(spelled_change(a), 'r', 'e') and spelled_change(a)[2] == 'n'
   }
 }
 
